@@ -1,0 +1,28 @@
+# Notes
+
+## Open questions about the spec
+- **What does the desk's file look like?** The spec gives no format, so README.md defines one.
+- **What is the "printed solution"?** We take it to be the filled grid, together with any answer
+  that the setter wrote after a clue. The two have to agree.
+- **Must every clue state a length?** American puzzles state none, so we ask for a length only if
+  another clue in the puzzle has one.
+- **Does a later part of a linked answer need its own "See 1" line?** We count it as covered without
+  one, and check the line if it's there.
+- **May one entry be part of two answers?** Some papers allow it, but it's more often a slip, so we
+  report it.
+- **Is a bare number in a clue a reference,** as in "Friend of 12"? It can't be told from "Catch 22",
+  so it isn't checked.
+- **Does a clue that spells out its own answer "reveal a solution letter"?** We say that it does. It's
+  reported, and the blank puzzle leaves out its text.
+
+## Rules that must always hold
+1. An entry is a run of two or more white squares that ends only at a black square, a bar or the
+   edge, and no such run is missed.
+2. Numbers follow reading order with no gaps, and a square that starts two entries gets one number.
+3. A puzzle never passes while an entry has no clue, or a clue is for an entry that isn't there.
+4. A puzzle never passes while a stated length is wrong. A linked answer's length is that of all its
+   entries together.
+5. A puzzle never passes while a clue refers to an entry that isn't there.
+6. The blank puzzle never reveals a solution letter.
+7. The solution matches the blank puzzle: the same squares, bars and numbers, with the setter's
+   letters.

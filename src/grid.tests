@@ -1,8 +1,4 @@
-fn grid_of(text: Str) -> Grid {
-  var lines = List<Line>()
-  for index, row in text.lines() { lines.push(Line { number: index + 1, text: row }) }
-  read_grid(lines)
-}
+import ./helpers { grid_of }
 
 fn words_of(text: Str) -> Text {
   grid = grid_of(text)

@@ -1,0 +1,38 @@
+import ./helpers { grid_of }
+
+test "a grid with a black square, filled in" {
+  grid = grid_of("CAT\nA#O")
+  expect draw(grid.numbering, grid.letters) == """
+    ┏━━━┯━━━┯━━━┓
+    ┃1  │   │2  ┃
+    ┃ C │ A │ T ┃
+    ┠───┼───┼───┨
+    ┃   │███│   ┃
+    ┃ A │███│ O ┃
+    ┗━━━┷━━━┷━━━┛
+
+    """
+}
+
+test "a grid with bars, left blank" {
+  expect draw(grid_of("A T|I_S_\nM_E N|O\nA|B C_D|").numbering, Map()) == """
+    ┏━━━┯━━━┳━━━┯━━━┓
+    ┃1  │2  ┃3  │   ┃
+    ┃   │   ┃   │   ┃
+    ┠───┼───╄━━━╈━━━┫
+    ┃4  │   │5  ┃6  ┃
+    ┃   │   │   ┃   ┃
+    ┣━━━╅───┼───╀───┨
+    ┃   ┃7  │   │   ┃
+    ┃   ┃   │   │   ┃
+    ┗━━━┻━━━┷━━━┷━━━┛
+
+    """
+}
+
+test "long numbers and wide letters keep the lines straight" {
+  grid = grid_of("語 A|".repeat(1000))
+  picture = draw(grid.numbering, grid.letters)
+  expect picture.contains("┃1000│    ┃")
+  expect picture.lines().all(line => unicode.display_width(line) == 2000 * 5 + 1)
+}

@@ -1,0 +1,7 @@
+import ./grid { Grid, Line, read_grid }
+
+pub fn grid_of(text: Str) -> Grid {
+  var lines = List<Line>()
+  for index, row in text.lines() { lines.push(Line { number: index + 1, text: row }) }
+  read_grid(lines)
+}

@@ -1,0 +1,28 @@
+import ./tokens { tokenize }
+
+fn length_of(text: Str) -> StatedLength? { last_length_in(tokenize(text))?.length }
+
+test "the usual ways to state a length" {
+  expect length_of("Pet (3)") == StatedLength { words: [3] }
+  expect length_of(each("(3,4)", "(3, 4)", "(3-4)", "(3–4)", "(3 4)", "(3.4.)"))
+    == StatedLength { words: [3, 4] }
+  expect length_of("(3,1'5)") == StatedLength { words: [3, 6] }
+  expect length_of(each("(7, two words)", "(7, 2 words)", "(7; 2 wds.)", "(7, hyphenated)"))
+    == StatedLength { words: [7], has_note: true }
+}
+
+test "the last length counts" {
+  expect length_of("Catch (22) author (6) (anag.)") == StatedLength { words: [6] }
+}
+
+test "other things in parentheses aren't lengths" {
+  expect length_of(each("()", "(abbr.)", "(2 words)", "(words)", "(5 down)", "(-5)", "(0,5)"))
+    is none
+  expect length_of(each("(1965)", "(1939-45)", `\(5)`, "(5", "5)")) is none
+}
+
+test "a number that's too large is refused" {
+  expect length_of(
+    each("(4294967296)", "(99999999999999999999)", "(4294967295'1)")
+  ) fails NumberTooLarge {}
+}

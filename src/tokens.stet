@@ -1,0 +1,70 @@
+// Splits a clue's line into numbers, words and punctuation.
+import unicode
+
+// A literal is whatever follows a backslash. It's printed, but means nothing to the checks.
+pub type Kind = number | word | mark | literal
+
+pub data Token { kind: Kind, text: Text, follows_space: Bool }
+
+pub fn tokenize(line: Str) -> List<Token> {
+  chars = line.char_list()
+  var tokens = List<Token>(), at = 0
+  while at < chars.size {
+    if chars[at] == ' ' {
+      at += 1
+      continue
+    }
+
+    follows_space = at > 0 and chars[at - 1] == ' '
+    is_escaped = chars[at] == '\\' and chars.get(at + 1) is some(next) and next != ' '
+    if is_escaped { at += 1 }
+    kind = kind_of(chars[at])
+    var text = "{chars[at]}"
+    at += 1
+    while at < chars.size and continues(kind, chars, at) {
+      text.push_char(chars[at])
+      at += 1
+    }
+
+    tokens.push(Token { kind: if is_escaped { :literal } else { kind }, text, follows_space })
+  }
+
+  tokens
+}
+
+fn kind_of(char: Char) -> Kind {
+  if char.is_digit() { :number } else if unicode.is_letter(char) { :word } else { :mark }
+}
+
+// An apostrophe between two letters is part of the word.
+fn continues(kind: Kind, chars: [Char], at: Int) -> Bool {
+  if kind == :word and chars[at] is '\'' | '’' {
+    return chars.get(at + 1) is some(next) and kind_of(next) == :word
+  }
+
+  kind != :mark and kind_of(chars[at]) == kind
+}
+
+// Returns the text that the tokens came from, without its backslashes.
+pub fn printed(tokens: [Token]) -> Text {
+  var text = ""
+  for at, token in tokens {
+    if at > 0 and token.follows_space { text.push(' ') }
+    text.add(token.text)
+  }
+
+  text
+}
+
+// Whether this is one of the given words or marks, in any case.
+pub fn Token.is_one_of(self, choices: [Str]) -> Bool {
+  @kind != :literal and choices.any(choice => @text.equals_no_case_ascii(choice))
+}
+
+fn texts_of(line: Str) -> List<Text> { tokenize(line).map(token => token.text) }
+
+expect texts_of("12ac: it's 'café'...")
+  == ["12", "ac", ":", "it's", "'", "café", "'", ".", ".", "."]
+
+expect tokenize(`\12 \= \ \\`).map(token => token.kind) == [:literal, :literal, :mark, :literal]
+expect printed(tokenize(`E \= mc², (5) \`)) == `E = mc², (5) \`

@@ -1,9 +1,18 @@
 // Reads the file that the desk receives: a heading, the filled grid and the two lists of clues.
 import printf
 import unicode
+import ./clue { Clue, Unreadable, read_clue }
+import ./layout { Direction }
 import ./grid { Grid, Line, read_grid }
 
-pub data Crossword { heading: List<Text>, grid: Grid }
+pub data UnreadableLine { line: Int, reason: Unreadable }
+
+pub data Crossword {
+  heading: List<Text>,
+  grid: Grid,
+  clues: List<Clue>,
+  unreadable: List<UnreadableLine>,
+}
 
 // A section's name ends in a colon, since GRID, ACROSS and DOWN could all be rows of a grid.
 pub table Section | name_line: Str {
@@ -55,9 +64,24 @@ pub fn read_crossword(contents: Str) -> Crossword {
     if not sections.has(section) { fail FileError.missing_section(section) }
   }
 
-  Crossword {
+  var crossword = Crossword {
     heading: heading_lines.map(line => read_heading(line)),
     grid: read_grid(sections[:grid]),
+    clues: [],
+    unreadable: [],
+  }
+
+  crossword.add_clues(sections[:across], :across)
+  crossword.add_clues(sections[:down], :down)
+  crossword
+}
+
+// One bad line doesn't stop the rest from being checked.
+fn Crossword.add_clues(edit self, lines: [Line], list: Direction) {
+  for line in lines {
+    @clues.push(read_clue(line, list)) catch reason {
+      @unreadable.push(UnreadableLine { line: line.number, reason })
+    }
   }
 }
 

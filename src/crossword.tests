@@ -23,3 +23,10 @@ test "a file that can't be read is refused" {
   expect read_crossword("Key: AB\nGrid:\nAB\nAcross:\nDown:") fails FileError.unknown_heading(1)
   expect read_crossword("Grid:\nAB\n\nA\nAcross:\nDown:") fails GridError.uneven_row(4, 1, 2)
 }
+
+test "a line that isn't a clue is set aside" {
+  crossword = read_crossword("Grid:\nAB\nDown:\n2 Two\nAcross:\nOne\n1 One")
+  expect crossword.clues.map(clue => "{clue.first} on {clue.line}")
+    == ["1 across on 7", "2 down on 4"]
+  expect crossword.unreadable == [UnreadableLine { line: 6, reason: :no_number }]
+}

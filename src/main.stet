@@ -3,10 +3,11 @@ import cli
 import io
 import system
 import ./crossword { Crossword, read_crossword }
-import ./pages { solution_page }
+import ./pages { blank_page, solution_page }
 
 // Proofreads a crossword. FILE holds its filled grid and its clues, and - is standard input.
 type Command =
+  | blank(file: cli.FileOrDash)     // print the blank puzzle
   | solution(file: cli.FileOrDash)  // print the solution
 
 Command is cli.Cli
@@ -32,9 +33,17 @@ fn report(exit_code: u8, message: Str) -> u8 {
 
 fn main() -> u8 {
   command = cli.read<Command>("crossproof") catch e { return cli.report(e) }
-  :solution(file) = command
+  file = match command {
+    :blank(named) | :solution(named) => named
+  }
+
   crossword = load(file) catch e { return report(exit_bad_input, "{e}") }
-  io.with_stdout(add => add(solution_page(crossword))) catch e {
+  output = match command {
+    :blank(_) => blank_page(crossword)
+    :solution(_) => solution_page(crossword)
+  }
+
+  io.with_stdout(add => add(output)) catch e {
     return report(exit_output_lost, "the output is incomplete: {e}")
   }
 

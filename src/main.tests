@@ -3,6 +3,39 @@ import server/scenarios { CommandResult, run_command }
 
 const blocked: Str = embed "../examples/blocked.txt"
 
+const blocked_blank = """
+  Night Shift
+  Set by Owl
+
+  ┏━━━┯━━━┯━━━┯━━━┯━━━┓
+  ┃1  │   │2  │   │3  ┃
+  ┃   │   │   │   │   ┃
+  ┠───┼───┼───┼───┼───┨
+  ┃   │███│   │███│   ┃
+  ┃   │███│   │███│   ┃
+  ┠───┼───┼───┼───┼───┨
+  ┃4  │   │   │   │   ┃
+  ┃   │   │   │   │   ┃
+  ┠───┼───┼───┼───┼───┨
+  ┃   │███│   │███│   ┃
+  ┃   │███│   │███│   ┃
+  ┠───┼───┼───┼───┼───┨
+  ┃5  │   │   │   │   ┃
+  ┃   │   │   │   │   ┃
+  ┗━━━┷━━━┷━━━┷━━━┷━━━┛
+
+  Across
+  1,2 Sentry after dark (5,5)
+  4 Buy and sell (5)
+  5 Allied oneself (with) (5)
+
+  Down
+  1 Jottings kept by 1 across (5)
+  2 See 1 across
+  3 Part of a tyre (5)
+
+  """
+
 const blocked_solution = """
   Night Shift
   Set by Owl
@@ -49,6 +82,12 @@ test "the solution is printed from a file or from standard input" with scenarios
   with_tool(() => {
     expect run_command("solution blocked.txt") == CommandResult { stdout: blocked_solution }
     expect run_command("solution -", input: blocked) == CommandResult { stdout: blocked_solution }
+  })
+}
+
+test "the blank puzzle has the numbers and the clues, without the answers" with scenarios {
+  with_tool(() => {
+    expect run_command("blank blocked.txt") == CommandResult { stdout: blocked_blank }
   })
 }
 

@@ -1,7 +1,38 @@
 // The pages that go to print.
+import ./clue { Printed }
 import ./crossword { Crossword }
 import ./drawing { draw }
 import ./layout { Direction }
+import ./numbering { Numbering }
+
+// All that the blank puzzle is made from. It has neither the grid's letters nor the answers.
+data Puzzle { heading: List<Text>, numbering: Numbering, clues: List<(Direction, Printed)> }
+
+pub fn blank_page(crossword: Crossword) -> Text { puzzle_of(crossword).page() }
+
+fn puzzle_of(crossword: Crossword) -> Puzzle {
+  Puzzle {
+    heading: crossword.heading,
+    numbering: crossword.grid.numbering,
+    clues: crossword.clues.map(clue => (clue.first.direction, clue.printed)),
+  }
+}
+
+fn Puzzle.page(self) -> Text {
+  lists = Direction.all.map(direction => {
+    titled_list(direction, @clues.filter_map(((list, clue)) => if list == direction {
+      clue_line(clue)
+    } else {
+      none
+    }))
+  })
+
+  page(@heading, draw(@numbering, Map()), lists)
+}
+
+fn clue_line(clue: Printed) -> Text {
+  [clue.numbers, clue.wording, clue.length].filter(piece => not piece.is_empty()).join(" ")
+}
 
 pub fn solution_page(crossword: Crossword) -> Text {
   grid = crossword.grid

@@ -2,8 +2,8 @@
 import ./grid { Line, is_letter_or_digit }
 import ./layout { Direction }
 import ./lengths { NumberTooLarge, StatedLength, last_length_in }
-import ./mentions { Mention, read_head }
-import ./numbering { Label }
+import ./mentions { read_head, read_see, references_in }
+import ./numbering { Label, Numbering }
 import ./tokens { Token, printed, tokenize }
 
 // What the solver sees of a clue, with each part as the setter wrote it.
@@ -11,24 +11,27 @@ pub data Printed { numbers: Text, wording: Text, length: Text }
 
 pub data Clue {
   line: Int,
-  first: Label,
-  later_parts: List<Mention>,
+  entries: List<Label>,     // The one that it's listed under, and then the rest of a linked answer.
+  see: Label?,              // Where it sends the solver, if it says only "See 1".
+  references: List<Label>,  // The entries that any other wording names.
   length: StatedLength?,
   printed: Printed,
   answer: Text?,
-}
+} where entries.size > 0
+
+pub fn Clue.label(self) -> Label { @entries[0] }
 
 pub type Unreadable = no_number | number_too_large
 
-pub fn read_clue(line: Line, list: Direction) -> Clue {
-  clue_from(tokenize(line.text), line.number, list) catch NumberTooLarge(_) {
+pub fn read_clue(line: Line, list: Direction, numbering: Numbering) -> Clue {
+  clue_from(tokenize(line.text), line.number, list, numbering) catch NumberTooLarge(_) {
     fail Unreadable.number_too_large
   }
 }
 
 // Whatever follows an = or the length is taken for the answer, so that a slip in writing an answer
 // doesn't put it in front of the solver.
-fn clue_from(tokens: [Token], line: Int, list: Direction) -> Clue {
+fn clue_from(tokens: [Token], line: Int, list: Direction, numbering: Numbering) -> Clue {
   head = read_head(tokens, list) else fail Unreadable.no_number
   rest = tokens[head.size..]
   equals = rest.find_where(token => token.is_one_of(["="])) else rest.size
@@ -39,14 +42,21 @@ fn clue_from(tokens: [Token], line: Int, list: Direction) -> Clue {
   // Punctuation after the length, such as a star that marks a themed clue, stays with the clue.
   answer_start = if has_letters(rest[length_end..equals]) { length_end } else { equals }
   answer = rest[answer_start..]
+
+  var entries: List<Label> = [head.first]
+  for part in head.later_parts { entries.push(part.resolve(list, numbering)) }
+  wording = rest[..wording_end]
+  see = if head.later_parts.is_empty() { read_see(wording) } else { none }
+  references = if see is none { references_in(wording) } else { List() }
   Clue {
     line,
-    first: head.first,
-    later_parts: head.later_parts,
+    entries,
+    see: see.map(mention => mention.resolve(list, numbering)),
+    references: references.map(mention => mention.resolve(list, numbering)),
     length: found?.length,
     printed: Printed {
       numbers: printed(tokens[..head.size]),
-      wording: printed(rest[..wording_end]),
+      wording: printed(wording),
       length: printed(rest[wording_end..answer_start]),
     },
     answer: if has_letters(answer) { printed(answer).trim_prefix("=").trim() } else { none },

@@ -1,4 +1,11 @@
-fn across(text: Str) -> Clue { read_clue(Line { number: 1, text }, :across) }
+import ./helpers { grid_of }
+
+// The entries are 1, 3 and 4 across, and 1, 2 and 3 down.
+fn across(text: Str) -> Clue {
+  read_clue(Line { number: 1, text }, :across, grid_of("AB#CD\nEFGH#").numbering)
+}
+
+fn names_of(labels: [Label]) -> Text { labels.map(label => "{label}").join(", ") }
 
 fn pieces_of(text: Str) -> Text {
   clue = across(text)
@@ -32,8 +39,7 @@ test "the ways to link entries" {
       "1, 5 dn. Pet",
     )
   )
-  expect clue.first == Label { number: 1, direction: :across }
-  expect clue.later_parts == [Mention { number: 5, direction: :down }]
+  expect names_of(clue.entries) == "1 across, 5 down"
   expect clue.printed.wording == "Pet"
 }
 
@@ -43,7 +49,39 @@ test "wording that looks like a direction or a number stays wording" {
   expect pieces_of("1,5 Down payment") == "1,5|Down payment||-"
   expect pieces_of("1,5 A pet") == "1,5|A pet||-"
   expect pieces_of("1 2, 3, go") == "1|2, 3, go||-"
-  expect across("1,5,7 Down payment").later_parts.map(part => part.direction) == [none, none]
+  expect names_of(across("1,5,7 Down payment").entries) == "1 across, 5 across, 7 across"
+}
+
+test "a bare number is in the clue's own list, unless only the other list has it" {
+  expect names_of(across("1,2,3,3d,9 Pet").entries)
+    == "1 across, 2 down, 3 across, 3 down, 9 across"
+}
+
+test "a clue that only says where to look" {
+  clue =
+    across(each("4 See 2", "4 see 2 down.", "4 See 2-Down", "4 See 2D", "4 See 2,4 across (4)"))
+  expect clue.see == Label { number: 2, direction: :down }
+  expect clue.references.is_empty()
+  expect across(each("4 See 2 ships", "4 See", `4 \See 2`, "4 See 2?", "4,1 See 2")).see is none
+}
+
+fn references_of(wording: Str) -> Text { names_of(across("1 {wording}").references) }
+
+test "the ways to refer to an entry" {
+  expect references_of(
+    each("7 down", "Like 7-Down's", "(7dn)", "A 7d", "So...7 DOWN", "In 1966, 7 down")
+  ) == "7 down"
+  expect references_of("3 across, not 3 down") == "3 across, 3 down"
+  expect references_of(each("5-, 6- and 7-Down", "5, 6 or 7 down")) == "5 down, 6 down, 7 down"
+  expect references_of(each("Like 2,4 across", "Like 2/4ac")) == "2 down, 4 across"
+  expect references_of("Pet (see 2)") == "2 down"
+}
+
+test "numbers that aren't references" {
+  expect references_of(each("Catch 22", "3D film", "B12 down", "£5 down", "2-0 down", "1,000 down"))
+    == ""
+  expect references_of(each("2.5 across", "10 Downing Street", "See 5 ships", `\2 down`, "1 a day"))
+    == ""
 }
 
 test "a line that isn't a clue is refused" {

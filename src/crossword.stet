@@ -79,7 +79,7 @@ pub fn read_crossword(contents: Str) -> Crossword {
 // One bad line doesn't stop the rest from being checked.
 fn Crossword.add_clues(edit self, lines: [Line], list: Direction) {
   for line in lines {
-    @clues.push(read_clue(line, list)) catch reason {
+    @clues.push(read_clue(line, list, @grid.numbering)) catch reason {
       @unreadable.push(UnreadableLine { line: line.number, reason })
     }
   }

@@ -26,7 +26,7 @@ test "a file that can't be read is refused" {
 
 test "a line that isn't a clue is set aside" {
   crossword = read_crossword("Grid:\nAB\nDown:\n2 Two\nAcross:\nOne\n1 One")
-  expect crossword.clues.map(clue => "{clue.first} on {clue.line}")
+  expect crossword.clues.map(clue => "{clue.label()} on {clue.line}")
     == ["1 across on 7", "2 down on 4"]
   expect crossword.unreadable == [UnreadableLine { line: 6, reason: :no_number }]
 }

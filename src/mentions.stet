@@ -1,11 +1,22 @@
 // Reads the places where a clue names entries.
 import ./layout { Direction }
 import ./lengths { number_in }
-import ./numbering { Label }
+import ./numbering { Label, Numbering }
 import ./tokens { Token }
 
 // An entry as the setter named it, which may leave out the direction.
 pub data Mention { number: Int, direction: Direction? }
+
+// A bare number means the entry in the clue's own list, unless only the other list has one.
+pub fn Mention.resolve(self, list: Direction, numbering: Numbering) -> Label {
+  claim result.number == @number
+  claim if @direction is some(stated) { result.direction == stated }
+
+  if @direction is some(direction) { return Label { number: @number, direction } }
+  own = Label { number: @number, direction: list }
+  other = Label { number: @number, direction: if list == :across { :down } else { :across } }
+  if numbering.entries.has(other) and not numbering.entries.has(own) { other } else { own }
+}
 
 // The numbers at the start of a clue, which take up its first `size` tokens. A linked answer has
 // later parts.
@@ -61,15 +72,82 @@ fn is_part_of_head(tokens: [Token], suffix: Suffix) -> Bool {
 
 fn is_lower_case(token: Token) -> Bool { token.text == token.text.lower_ascii() }
 
+// If the wording is no more than "See 1", "See 1 across" or "See 1,5", returns the first entry.
+pub fn read_see(wording: [Token]) -> Mention? {
+  [see, number, ..] = wording else return none
+  if not see.is_one_of(["see"]) or number.kind != :number { return none }
+  var at = suffix_of(wording, 1)?.end else 2
+  while has_another_part(wording, at) { at = suffix_of(wording, at + 1)?.end else (at + 2) }
+  if not wording[at..].all(token => token.is_one_of(["."])) { return none }
+  Mention { number: number_in(number), direction: suffix_of(wording, 1)?.direction }
+}
+
+// Finds "5 down", "5d", "see 5", and each entry of "1,5 down", "1 and 5 down" or "1-, 5- or
+// 7-Down".
+pub fn references_in(wording: [Token]) -> List<Mention> {
+  // A list's direction comes at its end, so this reads backward, and carries the direction for as
+  // long as the list goes on. It takes a hyphen or a conjunction to make one, and not just a comma.
+  var references = List<Mention>(), carried: Direction? = none, is_list = false
+  for at, token in reverse wording {
+    if not may_be_reference(wording, at) {
+      if token.is_one_of(["and", "or", "&"])
+          or (token.is_one_of(["-"]) and not token.follows_space) {
+        is_list = true
+      } else if not token.is_one_of([",", "/"]) {
+        carried = none
+      }
+    } else if reference_direction(wording, at) is some(direction) {
+      references.push(Mention { number: number_in(token), direction })
+      carried = direction
+      is_list = false
+    } else if carried is not none and is_list {
+      references.push(Mention { number: number_in(token), direction: carried })
+    } else if (carried is not none and is_linked_to_next(wording, at)) or follows_see(wording, at) {
+      references.push(Mention { number: number_in(token), direction: none })
+    } else {
+      carried = none
+    }
+  }
+
+  references.reversed()
+}
+
+// Leaves out the likes of "B12 down", "£5 down", "2-0 down" and "1,000 down".
+fn may_be_reference(wording: [Token], at: Int) -> Bool {
+  token = wording[at]
+  if token.kind != :number or token.text.starts_with("0") { return false }
+  at == 0
+    or token.follows_space
+    or wording[at - 1].is_one_of(["(", "[", ",", "/", "&", "\"", "'", "“", "‘", "—", "…"])
+    or (at >= 2 and wording[at - 2..at].all(before => before.is_one_of(["."])))
+}
+
+// A capital initial isn't a direction here, since "3D" is a word.
+fn reference_direction(wording: [Token], at: Int) -> Direction? {
+  suffix = try suffix_of(wording, at)
+  if wording[suffix.end - 1].text is "A" | "D" { none } else { suffix.direction }
+}
+
+fn is_linked_to_next(wording: [Token], at: Int) -> Bool {
+  has_another_part(wording, at + 1) and not wording[at + 2].follows_space
+}
+
+// "See 5" has to end its phrase, unlike "See 5 ships".
+fn follows_see(wording: [Token], at: Int) -> Bool {
+  at > 0 and wording[at - 1].is_one_of(["see"]) and wording.get(at + 1)?.kind is none | some(:mark)
+}
+
 // Reads the direction in "5 down", "5-Down", "5dn" or "5d", given the position of the number.
 fn suffix_of(tokens: [Token], number_at: Int) -> Suffix? {
   next = try tokens.get(number_at + 1)
   at = if next.is_one_of(["-"]) and not next.follows_space { number_at + 2 } else { number_at + 1 }
   word = try tokens.get(at)
   may_be_initial = at == number_at + 1 and not word.follows_space
-  if word.is_one_of(["across", "ac"]) or (may_be_initial and word.is_one_of(["a"])) {
+  if word.is_one_of(["across", "across's", "across’s", "ac"])
+      or (may_be_initial and word.is_one_of(["a"])) {
     Suffix { direction: :across, end: at + 1 }
-  } else if word.is_one_of(["down", "dn"]) or (may_be_initial and word.is_one_of(["d"])) {
+  } else if word.is_one_of(["down", "down's", "down’s", "dn"])
+      or (may_be_initial and word.is_one_of(["d"])) {
     Suffix { direction: :down, end: at + 1 }
   } else {
     none

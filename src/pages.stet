@@ -14,7 +14,7 @@ fn puzzle_of(crossword: Crossword) -> Puzzle {
   Puzzle {
     heading: crossword.heading,
     numbering: crossword.grid.numbering,
-    clues: crossword.clues.map(clue => (clue.first.direction, clue.printed)),
+    clues: crossword.clues.map(clue => (clue.label().direction, clue.printed)),
   }
 }
 

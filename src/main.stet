@@ -2,17 +2,21 @@
 import cli
 import io
 import system
+import ./corrections { corrections_page }
 import ./crossword { Crossword, read_crossword }
 import ./pages { blank_page, solution_page }
+import ./proofread { proofread }
 
 // Proofreads a crossword. FILE holds its filled grid and its clues, and - is standard input.
 type Command =
+  | check(file: cli.FileOrDash)     // list the corrections
   | blank(file: cli.FileOrDash)     // print the blank puzzle
   | solution(file: cli.FileOrDash)  // print the solution
 
 Command is cli.Cli
 
 const exit_passed: u8 = 0
+const exit_needs_corrections: u8 = 1
 const exit_bad_input: u8 = 2
 const exit_output_lost: u8 = 3
 
@@ -34,11 +38,13 @@ fn report(exit_code: u8, message: Str) -> u8 {
 fn main() -> u8 {
   command = cli.read<Command>("crossproof") catch e { return cli.report(e) }
   file = match command {
-    :blank(named) | :solution(named) => named
+    :check(named) | :blank(named) | :solution(named) => named
   }
 
   crossword = load(file) catch e { return report(exit_bad_input, "{e}") }
+  corrections = proofread(crossword)
   output = match command {
+    :check(_) => corrections_page(corrections)
     :blank(_) => blank_page(crossword)
     :solution(_) => solution_page(crossword)
   }
@@ -47,5 +53,10 @@ fn main() -> u8 {
     return report(exit_output_lost, "the output is incomplete: {e}")
   }
 
-  exit_passed
+  if corrections.is_empty() { return exit_passed }
+  if command is :check(_) { return exit_needs_corrections }
+  report(
+    exit_needs_corrections,
+    "not ready to publish: {corrections.size.with_noun("correction", "corrections")} to make",
+  )
 }

@@ -91,6 +91,22 @@ test "the blank puzzle has the numbers and the clues, without the answers" with 
   })
 }
 
+test "every command exits with 1 while there are corrections" with scenarios {
+  faulty = blocked.replace("3 Part of a tyre (5) = TREAD\n", "")
+  warning = "crossproof: not ready to publish: 1 correction to make\n"
+  with_tool(() => {
+    expect run_command("check blocked.txt") == CommandResult { stdout: "No corrections.\n" }
+    expect run_command("check -", input: faulty) == CommandResult {
+      exit_code: 1,
+      stdout: "3 down: there's no clue for TREAD, which starts at row 1, column 5\n1 correction.\n",
+    }
+
+    expect run_command("solution -", input: faulty)
+      == CommandResult { exit_code: 1, stdout: blocked_solution, stderr: warning }
+    expect run_command("blank -", input: faulty).exit_code == 1
+  })
+}
+
 test "input that can't be read prints nothing but the reason" with scenarios {
   with_tool(() => {
     expect run_command("solution x") == refusal("\"x\": no such file or folder")

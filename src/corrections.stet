@@ -1,0 +1,60 @@
+// What can be wrong with a crossword, and how it's put to the editor.
+import ./clue { Unreadable }
+import ./layout { Position }
+import ./numbering { Label }
+
+pub type Correction =
+  | in_grid(GridFault)
+  | unreadable(line: Int, reason: Unreadable)
+  | in_clue(line: Int, label: Label, fault: ClueFault)
+  | no_clue(label: Label, word: Text, start: Position)
+
+pub type GridFault = no_entries | unfilled_square(Position) | lone_square(Position)
+
+pub type ClueFault =
+  | no_such_entry(Label)
+  | out_of_order(previous: Label)
+  | clued_twice(label: Label, other_line: Int)
+  | no_wording
+
+pub fn corrections_page(corrections: [Correction]) -> Text {
+  if corrections.is_empty() { return "No corrections.\n" }
+  var page = ""
+  for correction in corrections { page.add("{correction.message()}\n") }
+  page + "{corrections.size.with_noun("correction", "corrections")}.\n"
+}
+
+// Puts the grid's faults first, then each line's in the order of the file, and missing clues last.
+pub fn Correction.sort_key(self) -> (Int, Int) {
+  match self {
+    :in_grid(_) => (0, 0)
+    :unreadable(line, _) | :in_clue(line, _, _) => (1, line)
+    :no_clue(_, _, _) => (2, 0)
+  }
+}
+
+fn Correction.message(self) -> Text {
+  match self {
+    :in_grid(:no_entries) => "grid: there are no entries"
+    :in_grid(:unfilled_square(at)) => "grid: {place(at)} has no letter"
+    :in_grid(:lone_square(at)) => "grid: {place(at)} isn't part of any entry"
+    :unreadable(line, :no_number) =>
+      "line {line}: expected a clue that begins with its number, as in \"1 \" or \"1,5 \""
+    :unreadable(line, :number_too_large) =>
+      "line {line}: this clue has a number that's too large to read"
+    :in_clue(line, label, fault) => "line {line}, {label}: {fault.message()}"
+    :no_clue(label, word, start) =>
+      "{label}: there's no clue for {word}, which starts at {place(start)}"
+  }
+}
+
+fn ClueFault.message(self) -> Text {
+  match self {
+    :no_such_entry(label) => "the grid has no {label}"
+    :out_of_order(previous) => "this is listed after {previous}"
+    :clued_twice(label, other_line) => "line {other_line} already covers {label}"
+    :no_wording => "the clue has no wording"
+  }
+}
+
+fn place(at: Position) -> Text { "row {at.row + 1}, column {at.column + 1}" }

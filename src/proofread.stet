@@ -1,0 +1,130 @@
+// Checks the clues against the grid.
+import ./clue { Clue }
+import ./corrections { ClueFault, Correction, GridFault }
+import ./crossword { Crossword }
+import ./grid { Grid, unfilled }
+import ./layout { Direction, Position }
+import ./numbering { Entry, Label }
+
+type Entries = Map<Label, Entry>
+
+// A crossword passes if this returns nothing.
+pub fn proofread(crossword: Crossword) -> List<Correction> {
+  spec entries = crossword.grid.numbering.entries
+  claim if result.is_empty() {
+    every label, _ in entries { is_covered(label, crossword.clues) }
+  }
+
+  claim if result.is_empty() {
+    every clue in crossword.clues { fits(clue, entries) }
+  }
+
+  grid = crossword.grid
+  clues = crossword.clues
+  var corrections = grid_faults(grid).map(fault => Correction.in_grid(fault))
+  corrections += crossword.unreadable.map(bad => Correction.unreadable(bad.line, bad.reason))
+  corrections += misplaced_clues(clues)
+  corrections += faulty_clues(grid, clues)
+  corrections += missing_clues(grid, clues)
+  corrections.sorted_by(correction => correction.sort_key())
+}
+
+spec fn is_covered(label: Label, clues: [Clue]) -> Bool {
+  any clue in clues { clue.entries.has(label) }
+}
+
+spec fn fits(clue: Clue, entries: Entries) -> Bool { is_in_grid(clue.entries, entries) }
+
+spec fn is_in_grid(labels: [Label], entries: Entries) -> Bool {
+  every label in labels { entries.has(label) }
+}
+
+fn correction_to(clue: Clue, fault: ClueFault) -> Correction {
+  :in_clue(clue.line, clue.label(), fault)
+}
+
+fn grid_faults(grid: Grid) -> List<GridFault> {
+  layout = grid.numbering.layout
+  var faults = List<GridFault>()
+  if grid.numbering.entries.is_empty() { faults.push(:no_entries) }
+  for at, letter in grid.letters {
+    if letter == unfilled { faults.push(:unfilled_square(at)) }
+    is_in_an_entry = Direction.all.any(direction => {
+      layout.joins_next(at, direction) or layout.joins_next(at.moved(direction, -1), direction)
+    })
+
+    if not is_in_an_entry { faults.push(:lone_square(at)) }
+  }
+
+  faults
+}
+
+fn missing_clues(grid: Grid, clues: [Clue]) -> List<Correction> {
+  claim result.is_empty() == every label, _ in grid.numbering.entries { is_covered(label, clues) }
+
+  covered = Set.of(clues.flat_map(clue => clue.entries))
+  grid.numbering.entries.filter_map((label, entry) => {
+    if covered.has(label) { none } else { Correction.no_clue(label, grid.word(label), entry.start) }
+  })
+}
+
+// An entry is listed once, in order, and is part of one answer. A "See" line isn't an answer.
+fn misplaced_clues(clues: [Clue]) -> List<Correction> {
+  var corrections = List<Correction>()
+  var listed_on = Map<Label, Int>()
+  var answered_on = Map<Label, Int>()
+  for index, clue in clues {
+    label = clue.label()
+    if index > 0 {
+      previous = clues[index - 1].label()
+      if previous.direction == label.direction and previous.number > label.number {
+        corrections.push(correction_to(clue, :out_of_order(previous)))
+      }
+    }
+
+    if listed_on.get(label) is some(other_line) {
+      corrections.push(correction_to(clue, :clued_twice(label, other_line)))
+      continue
+    }
+
+    listed_on[label] = clue.line
+    if clue.see is not none { continue }
+    for part in clue.entries {
+      if answered_on.get(part) is some(other_line) {
+        corrections.push(correction_to(clue, :clued_twice(part, other_line)))
+      } else {
+        answered_on[part] = clue.line
+      }
+    }
+  }
+
+  corrections
+}
+
+fn faulty_clues(grid: Grid, clues: [Clue]) -> List<Correction> {
+  claim if result.is_empty() {
+    every clue in clues { fits(clue, grid.numbering.entries) }
+  }
+
+  var corrections = List<Correction>()
+  for index, clue in clues {
+    invariant if corrections.is_empty() {
+      every done in clues[..index] { fits(done, grid.numbering.entries) }
+    }
+
+    corrections += faults_in(clue, grid).map(fault => correction_to(clue, fault))
+  }
+
+  corrections
+}
+
+fn faults_in(clue: Clue, grid: Grid) -> List<ClueFault> {
+  claim if result.is_empty() { fits(clue, grid.numbering.entries) }
+
+  entries = grid.numbering.entries
+  var faults = clue.entries
+    .filter(label => not entries.has(label))
+    .map(label => ClueFault.no_such_entry(label))
+  if clue.printed.wording.is_empty() { faults.push(:no_wording) }
+  faults
+}

@@ -1,0 +1,55 @@
+import ./corrections { corrections_page }
+import ./crossword { read_crossword }
+
+// The entries are 1 across CAT, 3 across ROW, 1 down CAR and 2 down TOW. The clues start on line 6.
+const small_grid = "CAT\nA#O\nROW"
+
+fn corrections_to(
+  across: Str,
+  down: Str = "1 Motor\n2 Pull",
+  grid: Str = small_grid,
+) -> List<Text> {
+  crossword = read_crossword("Grid:\n{grid}\nAcross:\n{across}\nDown:\n{down}")
+  page = corrections_page(proofread(crossword))
+  lines = page.lines()
+  lines[..lines.size - 1].map(line => "{line}")
+}
+
+test "a sound puzzle has no corrections" { expect corrections_to("1 Pet\n3 Line").is_empty() }
+
+test "a wrong number leaves an entry without a clue" {
+  expect corrections_to("1 Pet\n2 Line") == [
+    "line 7, 2 across: the grid has no 2 across",
+    "3 across: there's no clue for ROW, which starts at row 3, column 1",
+  ]
+}
+
+test "a linked answer covers each of its entries, with or without a See line" {
+  expect corrections_to("1,3,2 Phrase", each("1 Motor", "1 Motor\n2 See 1 across")).is_empty()
+  expect corrections_to("1,3,9 Phrase") == ["line 6, 1 across: the grid has no 9 across"]
+}
+
+test "an entry has one clue" {
+  expect corrections_to("1 Pet\n1 Puss\n3 Line")
+    == ["line 7, 1 across: line 6 already covers 1 across"]
+  expect corrections_to("1,3 Phrase\n3 Line")
+    == ["line 7, 3 across: line 6 already covers 3 across"]
+  expect corrections_to("1,3 Phrase\n3 See 1\n3 See 1")
+    == ["line 8, 3 across: line 7 already covers 3 across"]
+  expect corrections_to("1,3,3 Phrase") == ["line 6, 1 across: line 6 already covers 3 across"]
+}
+
+test "corrections follow the order of the file" {
+  expect corrections_to("3\nfor a line\n1 Pet\n4294967296 Big") == [
+    "line 6, 3 across: the clue has no wording",
+    "line 7: expected a clue that begins with its number, as in \"1 \" or \"1,5 \"",
+    "line 8, 1 across: this is listed after 3 across",
+    "line 9: this clue has a number that's too large to read",
+  ]
+}
+
+test "every white square has a letter and is in an entry" {
+  expect corrections_to("1 Pet", "", "C?T|S")
+    == ["grid: row 1, column 2 has no letter", "grid: row 1, column 4 isn't part of any entry"]
+  expect corrections_to("", "", "##") == ["grid: there are no entries"]
+}

@@ -16,6 +16,8 @@ pub type ClueFault =
   | out_of_order(previous: Label)
   | clued_twice(label: Label, other_line: Int)
   | no_wording
+  | no_length
+  | wrong_length(stated: Int, parts: List<Int>)
 
 pub fn corrections_page(corrections: [Correction]) -> Text {
   if corrections.is_empty() { return "No corrections.\n" }
@@ -54,7 +56,15 @@ fn ClueFault.message(self) -> Text {
     :out_of_order(previous) => "this is listed after {previous}"
     :clued_twice(label, other_line) => "line {other_line} already covers {label}"
     :no_wording => "the clue has no wording"
+    :no_length => "the clue states no length, though others do"
+    :wrong_length(stated, parts) =>
+      "the clue says {stated.with_noun("letter", "letters")}, but the grid has {sum_of(parts)}"
   }
+}
+
+fn sum_of(parts: [Int]) -> Text {
+  if parts.size == 1 { return "{parts[0]}" }
+  "{parts.map(part => "{part}").join(" + ")} = {parts.sum()}"
 }
 
 fn place(at: Position) -> Text { "row {at.row + 1}, column {at.column + 1}" }

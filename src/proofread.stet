@@ -3,7 +3,7 @@ import ./clue { Clue }
 import ./corrections { ClueFault, Correction, GridFault }
 import ./crossword { Crossword }
 import ./grid { Grid, unfilled }
-import ./layout { Direction, Position }
+import ./layout { Direction }
 import ./numbering { Entry, Label }
 
 type Entries = Map<Label, Entry>
@@ -25,6 +25,7 @@ pub fn proofread(crossword: Crossword) -> List<Correction> {
   corrections += crossword.unreadable.map(bad => Correction.unreadable(bad.line, bad.reason))
   corrections += misplaced_clues(clues)
   corrections += faulty_clues(grid, clues)
+  corrections += missing_lengths(clues)
   corrections += missing_clues(grid, clues)
   corrections.sorted_by(correction => correction.sort_key())
 }
@@ -33,7 +34,15 @@ spec fn is_covered(label: Label, clues: [Clue]) -> Bool {
   any clue in clues { clue.entries.has(label) }
 }
 
-spec fn fits(clue: Clue, entries: Entries) -> Bool { is_in_grid(clue.entries, entries) }
+spec fn fits(clue: Clue, entries: Entries) -> Bool {
+  is_in_grid(clue.entries, entries) and has_right_length(clue, entries)
+}
+
+// The stated words add up to the squares of all of the clue's entries.
+spec fn has_right_length(clue: Clue, entries: Entries) -> Bool {
+  length = clue.length else return true
+  length.words.sum() == clue.entries.sum(label => entries.get(label)?.length else 0)
+}
 
 spec fn is_in_grid(labels: [Label], entries: Entries) -> Bool {
   every label in labels { entries.has(label) }
@@ -125,6 +134,25 @@ fn faults_in(clue: Clue, grid: Grid) -> List<ClueFault> {
   var faults = clue.entries
     .filter(label => not entries.has(label))
     .map(label => ClueFault.no_such_entry(label))
+  if faults.is_empty() and length_fault(clue, entries) is some(fault) { faults.push(fault) }
   if clue.printed.wording.is_empty() { faults.push(:no_wording) }
   faults
+}
+
+fn length_fault(clue: Clue, entries: Entries) -> ClueFault? {
+  require clue.entries.all(label => entries.has(label))
+  claim (result is none) == has_right_length(clue, entries)
+
+  length = try clue.length
+  stated = length.words.sum(letters => Int(letters))
+  parts = clue.entries.map(label => entries[label].length)
+  if stated == parts.sum() { none } else { :wrong_length(stated, parts) }
+}
+
+// A puzzle may state no lengths at all, as American ones do.
+fn missing_lengths(clues: [Clue]) -> List<Correction> {
+  if clues.all(clue => clue.length is none) { return [] }
+  clues.filter_map(clue => {
+    if clue.length is none and clue.see is none { correction_to(clue, :no_length) } else { none }
+  })
 }

@@ -53,3 +53,33 @@ test "every white square has a letter and is in an entry" {
     == ["grid: row 1, column 2 has no letter", "grid: row 1, column 4 isn't part of any entry"]
   expect corrections_to("", "", "##") == ["grid: there are no entries"]
 }
+
+const down_with_lengths = "1 Motor (3)\n2 Pull (3)"
+
+test "a stated length matches its entry" {
+  expect corrections_to("1 Pet (3)\n3 Line (1-2)", down_with_lengths).is_empty()
+  expect corrections_to("1 Pet (4)\n3 Line (1,1)", down_with_lengths) == [
+    "line 6, 1 across: the clue says 4 letters, but the grid has 3",
+    "line 7, 3 across: the clue says 2 letters, but the grid has 3",
+  ]
+}
+
+test "a linked answer matches its total length, wherever its words break" {
+  length = each("(3,3)", "(6)", "(2,4)", "(6, two words)")
+  expect corrections_to("1,3 Phrase {length}\n3 See 1", down_with_lengths).is_empty()
+  expect corrections_to("1,3 Phrase (3)\n3 See 1 (6)", down_with_lengths) == [
+    "line 6, 1 across: the clue says 3 letters, but the grid has 3 + 3 = 6",
+    "line 7, 3 across: the clue says 6 letters, but the grid has 3",
+  ]
+}
+
+test "lengths too large for one number still add up" {
+  expect corrections_to("1,3 Phrase (4294967295,7)", down_with_lengths)
+    == ["line 6, 1 across: the clue says 4,294,967,302 letters, but the grid has 3 + 3 = 6"]
+}
+
+test "if one clue states a length, they all do" {
+  expect corrections_to("1 Pet (3\n3 Line (3)", down_with_lengths)
+    == ["line 6, 1 across: the clue states no length, though others do"]
+  expect corrections_to("1 Film pet (1965)\n3 Line").is_empty()
+}

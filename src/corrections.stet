@@ -18,6 +18,9 @@ pub type ClueFault =
   | no_wording
   | no_length
   | wrong_length(stated: Int, parts: List<Int>)
+  | dangling_reference(Label)
+  | self_reference
+  | see_leads_nowhere(Label)
 
 pub fn corrections_page(corrections: [Correction]) -> Text {
   if corrections.is_empty() { return "No corrections.\n" }
@@ -59,6 +62,9 @@ fn ClueFault.message(self) -> Text {
     :no_length => "the clue states no length, though others do"
     :wrong_length(stated, parts) =>
       "the clue says {stated.with_noun("letter", "letters")}, but the grid has {sum_of(parts)}"
+    :dangling_reference(label) => "the clue refers to {label}, which isn't in the grid"
+    :self_reference => "the clue refers to itself"
+    :see_leads_nowhere(label) => "the clue says to see {label}, where no clue includes this entry"
   }
 }
 

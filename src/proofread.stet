@@ -19,12 +19,17 @@ pub fn proofread(crossword: Crossword) -> List<Correction> {
     every clue in crossword.clues { fits(clue, entries) }
   }
 
+  claim if result.is_empty() {
+    every clue in crossword.clues { leads_to_a_clue(clue, crossword.clues) }
+  }
+
   grid = crossword.grid
   clues = crossword.clues
   var corrections = grid_faults(grid).map(fault => Correction.in_grid(fault))
   corrections += crossword.unreadable.map(bad => Correction.unreadable(bad.line, bad.reason))
   corrections += misplaced_clues(clues)
   corrections += faulty_clues(grid, clues)
+  corrections += faulty_see_lines(clues)
   corrections += missing_lengths(clues)
   corrections += missing_clues(grid, clues)
   corrections.sorted_by(correction => correction.sort_key())
@@ -35,13 +40,25 @@ spec fn is_covered(label: Label, clues: [Clue]) -> Bool {
 }
 
 spec fn fits(clue: Clue, entries: Entries) -> Bool {
-  is_in_grid(clue.entries, entries) and has_right_length(clue, entries)
+  is_in_grid(clue.entries, entries)
+    and has_right_length(clue, entries)
+    and is_in_grid(clue.references, entries)
 }
 
 // The stated words add up to the squares of all of the clue's entries.
 spec fn has_right_length(clue: Clue, entries: Entries) -> Bool {
   length = clue.length else return true
   length.words.sum() == clue.entries.sum(label => entries.get(label)?.length else 0)
+}
+
+// A "See" line sends the solver to a real clue, which links this entry or names it in its wording.
+spec fn leads_to_a_clue(clue: Clue, clues: [Clue]) -> Bool {
+  target = clue.see else return true
+  any other in clues {
+    other.entries[0] == target
+      and other.see is none
+      and (other.entries.has(clue.entries[0]) or other.references.has(clue.entries[0]))
+  }
 }
 
 spec fn is_in_grid(labels: [Label], entries: Entries) -> Bool {
@@ -136,6 +153,10 @@ fn faults_in(clue: Clue, grid: Grid) -> List<ClueFault> {
     .map(label => ClueFault.no_such_entry(label))
   if faults.is_empty() and length_fault(clue, entries) is some(fault) { faults.push(fault) }
   if clue.printed.wording.is_empty() { faults.push(:no_wording) }
+  faults += clue.references
+    .filter(label => not entries.has(label))
+    .map(label => ClueFault.dangling_reference(label))
+  if clue.references.has(clue.label()) { faults.push(:self_reference) }
   faults
 }
 
@@ -155,4 +176,45 @@ fn missing_lengths(clues: [Clue]) -> List<Correction> {
   clues.filter_map(clue => {
     if clue.length is none and clue.see is none { correction_to(clue, :no_length) } else { none }
   })
+}
+
+fn faulty_see_lines(clues: [Clue]) -> List<Correction> {
+  claim if result.is_empty() {
+    every clue in clues { leads_to_a_clue(clue, clues) }
+  }
+
+  // An entry that's listed twice is reported elsewhere, so either clue will do.
+  var positions = Map<Label, Int>()
+  for index, clue in clues {
+    invariant every label, at in positions {
+      0 <= at < clues.size and clues[at].entries[0] == label and clues[at].see is none
+    }
+
+    if clue.see is none { positions[clue.label()] = index }
+  }
+
+  var corrections = List<Correction>()
+  for index, clue in clues {
+    invariant if corrections.is_empty() {
+      every done in clues[..index] { leads_to_a_clue(done, clues) }
+    }
+
+    target = clue.see else continue
+    at = positions.get(target) else {
+      corrections.push(correction_to(clue, :see_leads_nowhere(target)))
+      continue
+    }
+
+    if see_fault(clue, clues[at]) is some(fault) { corrections.push(correction_to(clue, fault)) }
+  }
+
+  corrections
+}
+
+// American puzzles link entries in the wording, as in "With 5-Down, a late visitor". The length in
+// such a clue is that of its own entry, so the "See" line has to state the other.
+fn see_fault(see_line: Clue, target: Clue) -> ClueFault? {
+  if target.entries.has(see_line.label()) { return none }
+  if not target.references.has(see_line.label()) { return :see_leads_nowhere(target.label()) }
+  if target.length is not none and see_line.length is none { :no_length } else { none }
 }

@@ -83,3 +83,37 @@ test "if one clue states a length, they all do" {
     == ["line 6, 1 across: the clue states no length, though others do"]
   expect corrections_to("1 Film pet (1965)\n3 Line").is_empty()
 }
+
+test "a reference is to another entry in the grid" {
+  expect corrections_to("1 Pet in 1 down\n3 Line (see 2)").is_empty()
+  expect corrections_to("1 Pet in 2- or 3-Across\n3 Line, like 3ac") == [
+    "line 6, 1 across: the clue refers to 2 across, which isn't in the grid",
+    "line 7, 3 across: the clue refers to itself",
+  ]
+}
+
+test "a See line leads to a clue that includes its entry" {
+  nowhere = "where no clue includes this entry"
+  expect corrections_to("1 Pet\n3 See 1")
+    == ["line 7, 3 across: the clue says to see 1 across, {nowhere}"]
+  expect corrections_to("1 Pet\n3 See 3")
+    == ["line 7, 3 across: the clue says to see 3 across, {nowhere}"]
+  expect corrections_to("1,3 Phrase\n3 See 9")
+    == ["line 7, 3 across: the clue says to see 9 across, {nowhere}"]
+  expect corrections_to("1,3,2 Phrase", "1 Motor\n2 See 1")
+    == ["line 9, 2 down: the clue says to see 1 down, {nowhere}"]
+}
+
+test "See lines that lead to each other don't cover anything" {
+  expect corrections_to("1 See 3\n3 See 1") == [
+    "line 6, 1 across: the clue says to see 3 across, where no clue includes this entry",
+    "line 7, 3 across: the clue says to see 1 across, where no clue includes this entry",
+  ]
+}
+
+test "entries may be linked in the wording" {
+  expect corrections_to("1 With 3-Across, a phrase\n3 See 1-Across").is_empty()
+  expect corrections_to("1 With 3 across, a phrase (3)\n3 See 1 (3)", down_with_lengths).is_empty()
+  expect corrections_to("1 Pet in 3 across (3)\n3 See 1", down_with_lengths)
+    == ["line 7, 3 across: the clue states no length, though others do"]
+}

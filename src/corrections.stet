@@ -21,6 +21,8 @@ pub type ClueFault =
   | dangling_reference(Label)
   | self_reference
   | see_leads_nowhere(Label)
+  | wrong_answer(written: Text, in_grid: Text)
+  | wrong_word_breaks(written: Text, sizes: List<Int>)
 
 pub fn corrections_page(corrections: [Correction]) -> Text {
   if corrections.is_empty() { return "No corrections.\n" }
@@ -65,6 +67,9 @@ fn ClueFault.message(self) -> Text {
     :dangling_reference(label) => "the clue refers to {label}, which isn't in the grid"
     :self_reference => "the clue refers to itself"
     :see_leads_nowhere(label) => "the clue says to see {label}, where no clue includes this entry"
+    :wrong_answer(written, in_grid) =>
+      "the answer is given as \"{written}\", but the grid has {in_grid}"
+    :wrong_word_breaks(written, sizes) => "the words of \"{written}\" are ({sizes.map(size => "{size}").join(",")}), which isn't what the clue says"
   }
 }
 

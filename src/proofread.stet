@@ -1,4 +1,5 @@
 // Checks the clues against the grid.
+import ./answers { answer_fault }
 import ./clue { Clue }
 import ./corrections { ClueFault, Correction, GridFault }
 import ./crossword { Crossword }
@@ -157,6 +158,7 @@ fn faults_in(clue: Clue, grid: Grid) -> List<ClueFault> {
     .filter(label => not entries.has(label))
     .map(label => ClueFault.dangling_reference(label))
   if clue.references.has(clue.label()) { faults.push(:self_reference) }
+  if answer_fault(clue, grid) is some(fault) { faults.push(fault) }
   faults
 }
 

@@ -117,3 +117,33 @@ test "entries may be linked in the wording" {
   expect corrections_to("1 Pet in 3 across (3)\n3 See 1", down_with_lengths)
     == ["line 7, 3 across: the clue states no length, though others do"]
 }
+
+test "a written answer matches the grid" {
+  expect corrections_to("1 Pet = {each("CAT", "cat", "C.A.T.", "Çà t")}\n3 Line").is_empty()
+  expect corrections_to("1,2,3 Phrase = Cat tow-row", "1 Motor").is_empty()
+  expect corrections_to("1 Pet = COT\n3 Line = ROWS") == [
+    "line 6, 1 across: the answer is given as \"COT\", but the grid has CAT",
+    "line 7, 3 across: the answer is given as \"ROWS\", but the grid has ROW",
+  ]
+  expect corrections_to("1,3 Phrase = ROW CAT")
+    == ["line 6, 1 across: the answer is given as \"ROW CAT\", but the grid has CATROW"]
+}
+
+test "an accent in the grid has to be in the answer" {
+  expect corrections_to("1 Year = año", "", "AÑO").is_empty()
+  expect corrections_to("1 Year = ANO", "", "AÑO")
+    == ["line 4, 1 across: the answer is given as \"ANO\", but the grid has AÑO"]
+}
+
+test "a written answer breaks where its length says" {
+  clue = each(
+    "(3,3) CAT ROW",
+    "(3-3) CAT-ROW",
+    "(3,3) CATROW",
+    "(6, two words) CAT ROW",
+    "(1'2,3) C'AT ROW",
+  )
+  expect corrections_to("1,3 Phrase {clue}", down_with_lengths).is_empty()
+  expect corrections_to("1,3 Phrase {each("(6)", "(2,4)")} = CAT ROW", down_with_lengths)
+    == ["line 6, 1 across: the words of \"CAT ROW\" are (3,3), which isn't what the clue says"]
+}

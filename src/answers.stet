@@ -1,0 +1,53 @@
+// Compares what the setter wrote with the letters in the grid.
+import unicode
+import ./clue { Clue }
+import ./corrections { ClueFault }
+import ./grid { Grid, is_letter_or_digit, unfilled }
+
+// Checks the answer that's written after a clue, if there is one.
+pub fn answer_fault(clue: Clue, grid: Grid) -> ClueFault? {
+  written = try clue.answer
+  in_grid = try grid_answer(clue, grid)
+  if not spells(letters_of(written), in_grid.char_list()) { return :wrong_answer(written, in_grid) }
+
+  // An answer may be written as one word whatever its length says, and a wrong total is reported
+  // elsewhere.
+  length = try clue.length
+  stated = length.words.map(letters => Int(letters))
+  sizes = word_sizes(written)
+  if length.has_note or sizes.size == 1 or sizes == stated or sizes.sum() != stated.sum() {
+    return none
+  }
+
+  :wrong_word_breaks(written, sizes)
+}
+
+// Returns none if an entry or a letter is missing, which has its own correction.
+fn grid_answer(clue: Clue, grid: Grid) -> Text? {
+  if not clue.entries.all(label => grid.numbering.entries.has(label)) { return none }
+  answer = clue.entries.map(label => grid.word(label)).join("")
+  if answer.char_list().has(unfilled) { none } else { answer }
+}
+
+fn letters_of(text: Str) -> List<Char> {
+  text.char_list().filter(char => is_letter_or_digit(char)).map(char => unicode.upper_char(char))
+}
+
+fn word_sizes(answer: Str) -> List<Int> {
+  unicode
+    .split_where(answer, char => char is ' ' | ',' | '-' | '–')
+    .map(word => letters_of(word).size)
+    .filter(size => size > 0)
+}
+
+// A grid may leave off an accent, so CAFÉ spells CAFE. It doesn't work the other way around.
+fn spells(written: [Char], in_grid: [Char]) -> Bool {
+  if written.size != in_grid.size { return false }
+  for at, letter in written {
+    if letter != in_grid[at] and unicode.nfd("{letter}").char_list()[0] != in_grid[at] {
+      return false
+    }
+  }
+
+  true
+}

@@ -22,6 +22,29 @@ pub fn answer_fault(clue: Clue, grid: Grid) -> ClueFault? {
   :wrong_word_breaks(written, sizes)
 }
 
+// Whether the wording has the clue's whole answer as a word, or as several in a row. An answer
+// that's hidden inside other words is a fair cryptic clue.
+pub fn gives_away_answer(clue: Clue, grid: Grid) -> Bool {
+  if clue.see is not none { return false }
+  words = clue.words.map(word => letters_of(word))
+  (grid_answer(clue, grid) is some(in_grid) and is_spelled_out(in_grid.char_list(), words))
+    or (clue.answer is some(written) and is_spelled_out(letters_of(written), words))
+}
+
+fn is_spelled_out(answer: [Char], words: [List<Char>]) -> Bool {
+  for first in 0..words.size {
+    var matched = 0
+    for word in words[first..] {
+      end = matched + word.size
+      if end > answer.size or not spells(word, answer[matched..end]) { break }
+      if end == answer.size { return true }
+      matched = end
+    }
+  }
+
+  false
+}
+
 // Returns none if an entry or a letter is missing, which has its own correction.
 fn grid_answer(clue: Clue, grid: Grid) -> Text? {
   if not clue.entries.all(label => grid.numbering.entries.has(label)) { return none }

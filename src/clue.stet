@@ -11,9 +11,10 @@ pub data Printed { numbers: Text, wording: Text, length: Text }
 
 pub data Clue {
   line: Int,
-  entries: List<Label>,     // The one that it's listed under, and then the rest of a linked answer.
-  see: Label?,              // Where it sends the solver, if it says only "See 1".
+  entries: List<Label>,  // The one that it's listed under, and then the rest of a linked answer.
+  see: Label?,  // Where it sends the solver, if it says only "See 1".
   references: List<Label>,  // The entries that any other wording names.
+  words: List<Text>,  // The wording, without punctuation or anything that follows a backslash.
   length: StatedLength?,
   printed: Printed,
   answer: Text?,
@@ -53,6 +54,7 @@ fn clue_from(tokens: [Token], line: Int, list: Direction, numbering: Numbering) 
     entries,
     see: see.map(mention => mention.resolve(list, numbering)),
     references: references.map(mention => mention.resolve(list, numbering)),
+    words: wording.filter(token => token.kind is :word | :number).map(token => token.text),
     length: found?.length,
     printed: Printed {
       numbers: printed(tokens[..head.size]),

@@ -23,6 +23,7 @@ pub type ClueFault =
   | see_leads_nowhere(Label)
   | wrong_answer(written: Text, in_grid: Text)
   | wrong_word_breaks(written: Text, sizes: List<Int>)
+  | gives_away_answer
 
 pub fn corrections_page(corrections: [Correction]) -> Text {
   if corrections.is_empty() { return "No corrections.\n" }
@@ -70,6 +71,7 @@ fn ClueFault.message(self) -> Text {
     :wrong_answer(written, in_grid) =>
       "the answer is given as \"{written}\", but the grid has {in_grid}"
     :wrong_word_breaks(written, sizes) => "the words of \"{written}\" are ({sizes.map(size => "{size}").join(",")}), which isn't what the clue says"
+    :gives_away_answer => "the clue spells out its own answer, so the blank puzzle withholds it"
   }
 }
 

@@ -1,7 +1,9 @@
 // The pages that go to print.
-import ./clue { Printed }
+import ./answers { gives_away_answer }
+import ./clue { Clue, Printed }
 import ./crossword { Crossword }
 import ./drawing { draw }
+import ./grid { Grid }
 import ./layout { Direction }
 import ./numbering { Numbering }
 
@@ -14,7 +16,37 @@ fn puzzle_of(crossword: Crossword) -> Puzzle {
   Puzzle {
     heading: crossword.heading,
     numbering: crossword.grid.numbering,
-    clues: crossword.clues.map(clue => (clue.label().direction, clue.printed)),
+    clues: crossword.clues.map(
+      clue => (clue.label().direction, safe_to_print(clue, crossword.grid))
+    ),
+  }
+}
+
+fn safe_to_print(clue: Clue, grid: Grid) -> Printed {
+  if gives_away_answer(clue, grid) {
+    Printed { ..clue.printed, wording: "[withheld]" }
+  } else {
+    clue.printed
+  }
+}
+
+// Whatever the letters and the answers are, the blank puzzle is the same, as long as the same clues
+// are withheld.
+pub proof fn blank_page_ignores_the_solution(a: Crossword, b: Crossword) {
+  require a.heading == b.heading and identical(a.grid.numbering, b.grid.numbering)
+  require a.clues.size == b.clues.size
+  require every at in 0..a.clues.size {
+    a.clues[at].label() == b.clues[at].label()
+      and a.clues[at].printed == b.clues[at].printed
+      and gives_away_answer(a.clues[at], a.grid) == gives_away_answer(b.clues[at], b.grid)
+  }
+
+  claim if blank_page(a) returns one and blank_page(b) returns other { one == other } by {
+    prove if puzzle_of(a) returns first and puzzle_of(b) returns second {
+      first.clues == second.clues
+    }
+
+    prove if puzzle_of(a) returns first and puzzle_of(b) returns second { identical(first, second) }
   }
 }
 

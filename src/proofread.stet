@@ -1,5 +1,5 @@
 // Checks the clues against the grid.
-import ./answers { answer_fault }
+import ./answers { answer_fault, gives_away_answer }
 import ./clue { Clue }
 import ./corrections { ClueFault, Correction, GridFault }
 import ./crossword { Crossword }
@@ -159,6 +159,7 @@ fn faults_in(clue: Clue, grid: Grid) -> List<ClueFault> {
     .map(label => ClueFault.dangling_reference(label))
   if clue.references.has(clue.label()) { faults.push(:self_reference) }
   if answer_fault(clue, grid) is some(fault) { faults.push(fault) }
+  if gives_away_answer(clue, grid) { faults.push(:gives_away_answer) }
   faults
 }
 

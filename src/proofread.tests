@@ -147,3 +147,13 @@ test "a written answer breaks where its length says" {
   expect corrections_to("1,3 Phrase {each("(6)", "(2,4)")} = CAT ROW", down_with_lengths)
     == ["line 6, 1 across: the words of \"CAT ROW\" are (3,3), which isn't what the clue says"]
 }
+
+test "a clue doesn't spell out its own answer" {
+  given_away: List<Text> = [
+    "line 6, 1 across: the clue spells out its own answer, so the blank puzzle withholds it",
+  ]
+  expect corrections_to("1 {each("A cat, say", "Pet - CAT", "C-A-T")}\n3 Line") == given_away
+  expect corrections_to("1,3 A cat row") == given_away
+  expect corrections_to("1 {each("Pet in scatter", "Music at home", "Row", `A \cat`)}\n3 Line")
+    .is_empty()
+}

@@ -1,5 +1,5 @@
 // These tests run the real main on a simulated machine.
-import server/scenarios { CommandResult, run_command }
+import server/scenarios { CommandResult, check_concurrent, read_file, run_command, write_file }
 
 const blocked: Str = embed "../examples/blocked.txt"
 
@@ -114,5 +114,69 @@ test "input that can't be read prints nothing but the reason" with scenarios {
     expect run_command("solution -") == refusal("there's no line that says \"Grid:\"")
     expect run_command("solution -", input: "Grid:\nAB\nA\nAcross:\nDown:")
       == refusal("line 3: this row has 1 square, but the first has 2")
+  })
+}
+
+const page_names = ["blank.txt", "solution.txt", "corrections.txt"]
+
+// A second puzzle, each of whose pages differs from the first one's.
+const unclued = "Grid:\nAB\nAcross:\nDown:\n"
+
+test "save writes the three pages, even if there are corrections" with scenarios {
+  with_tool(() => {
+    expect run_command("save - --out a/b", input: unclued) == CommandResult {
+      exit_code: 1,
+      stderr: "crossproof: not ready to publish: 1 correction to make\n",
+    }
+
+    expect read_file("a/b/corrections.txt") == run_command("check -", input: unclued).stdout
+
+    expect run_command("save blocked.txt --out a/b") == CommandResult {}
+    expect read_file("a/b/blank.txt") == blocked_blank
+    expect read_file("a/b/solution.txt") == blocked_solution
+    expect read_file("a/b/corrections.txt") == "No corrections.\n"
+  })
+}
+
+test "save doesn't replace its input" with scenarios {
+  with_tool(() => {
+    write_file("solution.txt", blocked)
+    expect run_command("save solution.txt --out .")
+      == refusal("the input is the folder's solution.txt, which would be replaced")
+    expect read_file("solution.txt") == blocked
+  })
+}
+
+test "save exits with 3 if it can't write" with scenarios {
+  with_tool(() => {
+    expect run_command("save blocked.txt --out blocked.txt").exit_code == 3
+  })
+}
+
+test "two saves at once act as if one ran after the other" with scenarios {
+  with_tool(
+    () => check_concurrent(
+      "save blocked.txt --out pages",
+      "save - --out pages",
+      second_input: unclued,
+    )
+  )
+}
+
+test "whatever fails, the folder doesn't mix the pages of two puzzles" with scenarios {
+  with_tool(() => {
+    _ = run_command("save - --out pages", input: unclued)
+    before = page_names.map(name => read_file("pages/{name}"))
+    after: List<Text?> = [blocked_blank, blocked_solution, "No corrections.\n"]
+
+    var exit_code = -1
+    simulate(() => {
+      exit_code = run_command("save blocked.txt --out pages").exit_code
+    })
+
+    found = page_names.map(name => read_file("pages/{name}"))
+    saved = found.count(page => page is not none)
+    expect found[..saved] == before[..saved] or found[..saved] == after[..saved]
+    if exit_code == 0 { expect found == after }
   })
 }

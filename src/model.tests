@@ -1,0 +1,209 @@
+// Compares the whole path from a file to its pages with a plain model, on generated crosswords.
+import ./corrections { corrections_page }
+import ./crossword { read_crossword }
+import ./pages { blank_page, solution_page }
+import ./proofread { proofread }
+
+table Cell  | marks: Str | ends_across: Bool | ends_down: Bool {
+  open      | ""         | false             | false
+  also_open | ""         | false             | false
+  black     | ""         | true              | true
+  bar_right | "|"        | true              | false
+  bar_below | "_"        | false             | true
+  both_bars | "_|"       | true              | true
+}
+
+type Side = Int where 1 <= it <= 5
+
+// The grid is the top left corner of `cells`, which is five squares wide.
+data Sample { cells: [Cell; 25], width: Side, height: Side }
+
+// A word is a list of squares, and each square is its index in `cells`.
+data Word { squares: List<Int>, is_across: Bool }
+
+// Every square has a different letter, so a letter that's out of place always shows.
+fn letters_at(squares: [Int]) -> Text { squares.map(at => "{Char(u8(65 + at))}").join("") }
+
+fn Sample.line(self, index: Int, is_across: Bool) -> List<Int> {
+  if is_across {
+    List.filled_by(@width, step => index * 5 + step)
+  } else {
+    List.filled_by(@height, step => step * 5 + index)
+  }
+}
+
+// Cuts each row and then each column into pieces, and keeps those of two squares or more.
+fn Sample.words(self) -> List<Word> {
+  var words = List<Word>()
+  for is_across in [true, false] {
+    for index in 0..(if is_across { @height } else { @width }) {
+      words.push(Word { squares: [], is_across })
+      for at in @line(index, is_across) {
+        cell = @cells[at]
+        if cell != :black { words[words.size - 1].squares.push(at) }
+        if (if is_across { cell.ends_across } else { cell.ends_down }) {
+          words.push(Word { squares: [], is_across })
+        }
+      }
+    }
+  }
+
+  words
+    .filter(word => word.squares.size >= 2)
+    .sorted_by(word => (not word.is_across, word.squares[0]))
+}
+
+fn Word.number(self, words: [Word]) -> Int {
+  Set.of(words.map(word => word.squares[0]).filter(start => start <= @squares[0])).size
+}
+
+fn Word.name(self, words: [Word]) -> Text {
+  "{@number(words)} {if @is_across { "across" } else { "down" }}"
+}
+
+// Lays out one line for each word, under the two headings.
+fn lists(words: [Word], lines: [Text], colon: Str) -> Text {
+  across = words.count(word => word.is_across)
+  ended = lines.map(line => "{line}\n")
+  "Across{colon}\n{ended[..across].join("")}\nDown{colon}\n{ended[across..].join("")}"
+}
+
+fn Sample.file(self, clues: [Text]) -> Text {
+  rows = List.filled_by(@height, row => {
+    @line(row, true)
+      .map(at => if @cells[at] == :black { "#" } else { letters_at([at]) + @cells[at].marks })
+      .join(" ")
+  })
+
+  "Grid:\n{rows.join("\n")}\n{lists(@words(), clues, ":")}"
+}
+
+fn sound_clues(words: [Word]) -> List<Text> {
+  words.map(
+    word => "{word.number(words)} Wording ({word.squares.size}) = {letters_at(word.squares)}"
+  )
+}
+
+// Leaves out the faults of the grid itself, since a generated one often has a lone square.
+fn clue_corrections(file: Str) -> List<Text> {
+  corrections = proofread(read_crossword(file)).filter(correction => correction is not :in_grid(_))
+  corrections.map(correction => corrections_page([correction]).lines()[0])
+}
+
+test "the entries, numbers and letters match the model's" (sample: Sample) {
+  words = sample.words()
+  file = sample.file(sound_clues(words))
+  expect clue_corrections(file).is_empty()
+
+  crossword = read_crossword(file)
+  answers = words.map(word => "{word.number(words)} {letters_at(word.squares)}")
+  (solved, _) = solution_page(crossword).trim_prefix("Solution\n\n").cut_text("\nAcross\n")
+  expect solution_page(crossword) == "Solution\n\n{solved}\n{lists(words, answers, "")}"
+
+  white = List
+    .filled_by(sample.height, row => sample.line(row, true))
+    .flat_map(row => row)
+    .filter(at => sample.cells[at] != :black)
+  expect solved.char_list().filter(char => char is 'A'..='Z') == letters_at(white).char_list()
+
+  // The blank puzzle is the solution's grid with its letters rubbed out.
+  rubbed_out =
+    solved.char_list().map(char => if char is 'A'..='Z' { " " } else { "{char}" }).join("")
+  clues = words.map(word => "{word.number(words)} Wording ({word.squares.size})")
+  expect blank_page(crossword) == "{rubbed_out}\n{lists(words, clues, "")}"
+}
+
+test "any two entries can be linked, but only with their total length" (
+  sample: Sample,
+  picks: (u8, u8),
+  error: i8,
+) {
+  words = sample.words()
+  if words.size < 2 { return }
+  first = Int(picks.0) % words.size
+  second = (first + 1 + Int(picks.1) % (words.size - 1)) % words.size
+  total = words[first].squares.size + words[second].squares.size
+  stated = max(total + error % 3, 2)
+
+  var clues = sound_clues(words)
+  clues[first] = "{words[first].number(words)},{words[second].name(words)} Wording (1,{stated - 1})"
+  clues[second] = "{words[second].number(words)} See {words[first].name(words)}"
+  corrections = clue_corrections(sample.file(clues))
+  expect corrections.size == if stated == total { 0 } else { 1 }
+  expect corrections.all(
+    line => line.contains("{words[first].name(words)}: the clue says {stated} letters")
+  )
+}
+
+type Slip = left_out | wrong_length | wrong_answer | wrong_reference
+
+test "one slip gives one correction, for the right entry" (sample: Sample, pick: u8, slip: Slip) {
+  words = sample.words()
+  if words.is_empty() { return }
+  at = Int(pick) % words.size
+  word = words[at]
+  number = word.number(words)
+  size = word.squares.size
+
+  var clues = sound_clues(words)
+  clues[at] = match slip {
+    :left_out => ""
+    :wrong_length => "{number} Wording ({size + 1})"
+    :wrong_answer => "{number} Wording ({size}) = {letters_at(word.squares.reversed())}"
+    :wrong_reference => "{number} Like 26 down ({size})"
+  }
+
+  [correction] = clue_corrections(sample.file(clues)) else panic("expected one correction")
+  expect correction.contains("{word.name(words)}: ")
+}
+
+const blocked: Str = embed "../examples/blocked.txt"
+
+const fragments = [
+  "1",
+  "2",
+  "0",
+  "4294967295",
+  " ",
+  "\n",
+  "(",
+  ")",
+  ",",
+  "-",
+  "'",
+  "=",
+  `\`,
+  "See ",
+  " down",
+  "d",
+  " words",
+  "#",
+  "|",
+  "_",
+  "?",
+  "é",
+  "語",
+]
+
+test "a damaged file is proofread or refused" (edits: List<(u16, u8?)>) {
+  var pieces = blocked.char_list().map(char => "{char}")
+  for (position, choice) in edits {
+    pieces[Int(position) % pieces.size] = if choice is some(n) {
+      fragments[Int(n) % fragments.size]
+    } else {
+      ""
+    }
+  }
+
+  crossword = read_crossword(pieces.join("")) catch _ { return }
+  expect corrections_page(proofread(crossword)).ends_with(".\n")
+  expect blank_page(crossword).contains("┛\n")
+  expect solution_page(crossword).contains("┛\n")
+}
+
+test "any clue at all is proofread" (choices: List<u8>) {
+  line = choices.map(n => fragments[Int(n) % fragments.size]).join("")
+  crossword = read_crossword("Grid:\nQZ\nXJ\nAcross:\n1 {line} = QZ\nDown:\n1{line}")
+  expect not proofread(crossword).is_empty()
+  expect not blank_page(crossword).contains("QZ")
+}

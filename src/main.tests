@@ -180,3 +180,23 @@ test "whatever fails, the folder doesn't mix the pages of two puzzles" with scen
     if exit_code == 0 { expect found == after }
   })
 }
+
+const barred_draft: Str = embed "../examples/barred-draft.txt"
+
+test "the corrections to a barred puzzle" with scenarios {
+  expected = """
+    line 12, 5 across: the clue refers to 9 down, which isn't in the grid
+    line 14, 8 across: the grid has no 8 across
+    line 17, 1 down: the clue says 8 letters, but the grid has 4 + 3 = 7
+    line 18, 2 down: the answer is given as "AGO", but the grid has AGE
+    line 19, 3 down: the clue spells out its own answer, so the blank puzzle withholds it
+    7 across: there's no clue for ONE, which starts at row 4, column 2
+    6 corrections.
+
+    """
+
+  with_tool(() => {
+    expect run_command("check -", input: barred_draft)
+      == CommandResult { exit_code: 1, stdout: expected }
+  })
+}

@@ -1,0 +1,57 @@
+#!/bin/sh
+# Runs the built program, $PROGRAM, on real files, and on a grid far larger than any in print.
+set -eu
+
+expect_exit() {
+  expected=$1
+  shift
+  code=0
+  "$@" > out 2> err || code=$?
+  [ "$code" = "$expected" ] || { echo "$*: expected exit $expected, got $code: $(cat err)"; exit 1; }
+}
+
+expect_line() {
+  grep -qxF -- "$2" "$1" || { echo "expected '$2' in $1"; exit 1; }
+}
+
+printf 'Grid:\nQZ|X\nAcross:\n1 Wording (2) = QZ\nDown:\n' > small.txt
+expect_exit 1 "$PROGRAM" check - < small.txt
+expect_line out "grid: row 1, column 3 isn't part of any entry"
+expect_exit 2 "$PROGRAM" check missing.txt
+expect_exit 0 "$PROGRAM" --help
+
+# A 500 by 500 grid, barred into boxes of 2 by 2. Each box has three numbers and four entries.
+awk -v boxes=250 'BEGIN {
+  print "Grid:"
+  for (row = 0; row < boxes; row++) {
+    for (box = 0; box < boxes; box++) printf "Q Z|"
+    print ""
+    for (box = 0; box < boxes; box++) printf "X_J_|"
+    print ""
+  }
+  print "Across:"
+  for (row = 0; row < boxes; row++) {
+    base = 3 * boxes * row
+    for (box = 0; box < boxes; box++)
+      printf "%d,%d Wording (2,2) = QZ XJ\n", base + 2 * box + 1, base + 2 * boxes + box + 1
+    for (box = 0; box < boxes; box++)
+      printf "%d See %d\n", base + 2 * boxes + box + 1, base + 2 * box + 1
+  }
+  print "Down:"
+  for (row = 0; row < boxes; row++)
+    for (column = 1; column <= 2 * boxes; column++)
+      printf "%d Like 1 across (2)\n", 3 * boxes * row + column
+}' > large.txt
+
+expect_exit 0 "$PROGRAM" save large.txt --out pages/today
+expect_line pages/today/corrections.txt 'No corrections.'
+expect_line pages/today/blank.txt '187500 See 187249'
+expect_line pages/today/solution.txt '187500 XJ'
+if grep -q '[QZXJ]' pages/today/blank.txt; then
+  echo "the blank puzzle has a letter of the solution"
+  exit 1
+fi
+
+sed 's/(2,2)/(2,3)/' large.txt > faulty.txt
+expect_exit 1 "$PROGRAM" check faulty.txt
+expect_line out '62,500 corrections.'

@@ -35,7 +35,7 @@ pub fn read_clue(line: Line, list: Direction, numbering: Numbering) -> Clue {
 fn clue_from(tokens: [Token], line: Int, list: Direction, numbering: Numbering) -> Clue {
   head = read_head(tokens, list) else fail Unreadable.no_number
   rest = tokens[head.size..]
-  equals = rest.find_where(token => token.is_one_of(["="])) else rest.size
+  equals = answer_sign_in(rest) else rest.size
   found = last_length_in(rest[..equals])
   wording_end = found?.start else equals
   length_end = found?.end else equals
@@ -61,8 +61,14 @@ fn clue_from(tokens: [Token], line: Int, list: Direction, numbering: Numbering) 
       wording: printed(wording),
       length: printed(rest[wording_end..answer_start]),
     },
-    answer: if has_letters(answer) { printed(answer).trim_prefix("=").trim() } else { none },
+    answer: if answer.is_empty() { none } else { printed(answer).trim_prefix("=").trim() },
   }
+}
+
+// An = with no letters after it, as in "2 + 2 = ?", is part of the clue.
+fn answer_sign_in(tokens: [Token]) -> Int? {
+  at = try tokens.find_where(token => token.is_one_of(["="]))
+  if has_letters(tokens[at..]) { at } else { none }
 }
 
 fn has_letters(tokens: [Token]) -> Bool {

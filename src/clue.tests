@@ -16,7 +16,8 @@ test "a clue has numbers, wording, and perhaps a length and an answer" {
   expect pieces_of("1 Pet (3) = CAT") == "1|Pet|(3)|CAT"
   expect pieces_of("1. Pet = cat") == "1.|Pet||cat"
   expect pieces_of("1,5 Beatles film (1965)") == "1,5|Beatles film (1965)||-"
-  expect pieces_of("1 ... and pet (3)* =") == "1|... and pet|(3)*|-"
+  expect pieces_of("1 ... and pet (3)* =") == "1|... and pet|(3)* =|-"
+  expect pieces_of("1 2 + 2 = ?") == "1|2 + 2 = ?||-"
   expect pieces_of(`1 E \= mc² man (8)`) == "1|E = mc² man|(8)|-"
   expect pieces_of("1") == "1|||-"
 }

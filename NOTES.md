@@ -26,3 +26,25 @@
 6. The blank puzzle never reveals a solution letter.
 7. The solution matches the blank puzzle: the same squares, bars and numbers, with the setter's
    letters.
+
+## Other rules that a user would notice
+- Each list of clues has to be in rising order, and each clue needs some wording.
+- A white square that's in no entry, a `?` and a grid with no entries are corrections. Symmetry,
+  unchecked letters and repeated answers aren't checked.
+- A bar on the edge or beside a black square means nothing, and isn't drawn.
+- A line in a list that isn't a clue is a correction, and is left out of the blank puzzle.
+- The blank puzzle prints the clues as they were written, wrong numbers included, with single spaces.
+  Control characters become U+FFFD.
+- A clue spells out its answer if the whole answer is one of its words, or several in a row. Its
+  wording is then printed as `[withheld]`. An answer that's hidden inside other words is fair.
+- A linked answer's words may break anywhere, and not only where its entries end.
+- A `See` line may also lead to a clue that only names its entry, as "With 5-Down, …" does. If that
+  clue states a length, it's for its own entry, and the `See` line has to state one too.
+- A clue may not refer to its own number.
+- A number from 1500 to 2099 in parentheses is a year, and not a length.
+- A written answer may differ from the grid in case and punctuation, and may have accents that the
+  grid leaves off. If it has several words, their sizes have to be the stated ones, but a hyphen and a
+  space count alike.
+- Corrections come in this order: the grid's, each line's, and then the entries that have no clue.
+- `save` refuses to replace its own input, and leaves the folder alone if the input can't be read. If
+  it's interrupted, some pages may be missing, and corrections.txt is always the last to appear.

@@ -70,11 +70,7 @@ pub fn Layout.entry_length(self, start: Position, direction: Direction) -> Int {
   claim @is_entry(start, direction, result)
 
   var length = 2
-  while @joins_next(start.moved(direction, length - 1), direction) {
-    invariant length >= 2 and every step in 0..length - 1 { @is_open(start, direction, step) }
-
-    length += 1
-  }
+  while @joins_next(start.moved(direction, length - 1), direction) { length += 1 }
 
   length
 }
@@ -88,5 +84,4 @@ pub proof fn every_entry_has_a_start(
 ) {
   require layout.is_entry(start, direction, length)
   claim layout.starts_entry(start, direction)
-  prove layout.is_open(start, direction, 0)
 }

@@ -61,12 +61,8 @@ fn numbered_squares(layout: Layout) -> List<Position> {
   var numbered = List<Position>()
   for row in 0..layout.rows.size {
     invariant is_in_reading_order(numbered)
-    invariant every at: Position {
-      numbered.has(at) == (at.row < row and starts_any_entry(layout, at))
-    }
 
     for column in 0..layout.rows[row].size {
-      invariant is_in_reading_order(numbered)
       invariant every at: Position {
         numbered.has(at)
           == (is_before(at, Position { row, column }) and starts_any_entry(layout, at))
@@ -88,12 +84,6 @@ fn entries_from(layout: Layout, numbered: [Position]) -> Map<Label, Entry> {
 
   var entries = Map<Label, Entry>()
   for index, start in numbered {
-    invariant every label: Label {
-      entries.has(label) == (label.number <= index and names_an_entry(layout, numbered, label))
-    }
-
-    invariant every label, entry in entries { is_entry_for(layout, numbered, label, entry) }
-
     if layout.starts_entry(start, :across) {
       entries[Label { number: index + 1, direction: :across }] = Entry {
         start,

@@ -41,13 +41,7 @@ pub proof fn blank_page_ignores_the_solution(a: Crossword, b: Crossword) {
       and gives_away_answer(a.clues[at], a.grid) == gives_away_answer(b.clues[at], b.grid)
   }
 
-  claim if blank_page(a) returns one and blank_page(b) returns other { one == other } by {
-    prove if puzzle_of(a) returns first and puzzle_of(b) returns second {
-      first.clues == second.clues
-    }
-
-    prove if puzzle_of(a) returns first and puzzle_of(b) returns second { identical(first, second) }
-  }
+  claim if blank_page(a) returns one and blank_page(b) returns other { one == other }
 }
 
 fn Puzzle.page(self) -> Text {

@@ -134,11 +134,7 @@ fn faulty_clues(grid: Grid, clues: [Clue]) -> List<Correction> {
   }
 
   var corrections = List<Correction>()
-  for index, clue in clues {
-    invariant if corrections.is_empty() {
-      every done in clues[..index] { fits(done, grid.numbering.entries) }
-    }
-
+  for clue in clues {
     corrections += faults_in(clue, grid).map(fault => correction_to(clue, fault))
   }
 

@@ -33,8 +33,8 @@
   unchecked letters and repeated answers aren't checked.
 - A bar on the edge or beside a black square means nothing, and isn't drawn.
 - A line in a list that isn't a clue is a correction, and is left out of the blank puzzle.
-- The blank puzzle prints the clues as they were written, wrong numbers included, with single spaces.
-  Control characters become U+FFFD.
+- The blank puzzle prints the clues as they were written, wrong numbers included. A run of spaces
+  becomes one, no space is added, and control characters become U+FFFD.
 - A clue spells out its answer if the whole answer is one of its words, or several in a row. Its
   wording is then printed as `[withheld]`. An answer that's hidden inside other words is fair.
 - A linked answer's words may break anywhere, and not only where its entries end.

@@ -6,8 +6,10 @@ import ./mentions { read_head, read_see, references_in }
 import ./numbering { Label, Numbering }
 import ./tokens { Token, printed, tokenize }
 
-// What the solver sees of a clue, with each part as the setter wrote it.
+// What the solver sees of a clue. Each part begins with any space that the setter left before it.
 pub data Printed { numbers: Text, wording: Text, length: Text }
+
+pub fn Printed.line(self) -> Text { "{@numbers}{@wording}{@length}" }
 
 pub data Clue {
   line: Int,
@@ -61,7 +63,7 @@ fn clue_from(tokens: [Token], line: Int, list: Direction, numbering: Numbering) 
       wording: printed(wording),
       length: printed(rest[wording_end..answer_start]),
     },
-    answer: if answer.is_empty() { none } else { printed(answer).trim_prefix("=").trim() },
+    answer: if answer.is_empty() { none } else { printed(answer).trim().trim_prefix("=").trim() },
   }
 }
 

@@ -9,7 +9,8 @@ fn names_of(labels: [Label]) -> Text { labels.map(label => "{label}").join(", ")
 
 fn pieces_of(text: Str) -> Text {
   clue = across(text)
-  "{clue.printed.numbers}|{clue.printed.wording}|{clue.printed.length}|{clue.answer else "-"}"
+  Printed { numbers, wording, length } = clue.printed
+  "{numbers}|{wording.trim()}|{length.trim()}|{clue.answer else "-"}"
 }
 
 test "a clue has numbers, wording, and perhaps a length and an answer" {
@@ -41,7 +42,7 @@ test "the ways to link entries" {
     )
   )
   expect names_of(clue.entries) == "1 across, 5 down"
-  expect clue.printed.wording == "Pet"
+  expect clue.printed.wording == " Pet"
 }
 
 test "wording that looks like a direction or a number stays wording" {
@@ -87,9 +88,9 @@ test "numbers that aren't references" {
 
 test "a line that isn't a clue is refused" {
   expect across(
-    each("Pet (3)", "1st pet", "1-5 Pet", "1, Pet", "1d Pet")
+    each("Pet (3)", "1st pet", "1-5 Pet", "1, Pet", "1d Pet", "1,5 ,7-Down22")
   ) fails Unreadable.no_number
   expect across(
-    each("4294967296 Pet", "1,4294967296 Pet", "1 Pet (4294967296)")
+    each("4294967296 Pet", "1,4294967296 Pet", "1 Pet (4294967296)", "1 22222222227-Down")
   ) fails Unreadable.number_too_large
 }

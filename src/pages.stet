@@ -24,7 +24,7 @@ fn puzzle_of(crossword: Crossword) -> Puzzle {
 
 fn safe_to_print(clue: Clue, grid: Grid) -> Printed {
   if gives_away_answer(clue, grid) {
-    Printed { ..clue.printed, wording: "[withheld]" }
+    Printed { ..clue.printed, wording: " [withheld]" }
   } else {
     clue.printed
   }
@@ -47,17 +47,13 @@ pub proof fn blank_page_ignores_the_solution(a: Crossword, b: Crossword) {
 fn Puzzle.page(self) -> Text {
   lists = Direction.all.map(direction => {
     titled_list(direction, @clues.filter_map(((list, clue)) => if list == direction {
-      clue_line(clue)
+      clue.line()
     } else {
       none
     }))
   })
 
   page(@heading, draw(@numbering, Map()), lists)
-}
-
-fn clue_line(clue: Printed) -> Text {
-  [clue.numbers, clue.wording, clue.length].filter(piece => not piece.is_empty()).join(" ")
 }
 
 pub fn solution_page(crossword: Crossword) -> Text {

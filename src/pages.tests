@@ -33,3 +33,46 @@ test "the blank puzzle is the same for any letters" (letters: [Letter; 4], bar: 
   expect blank_of("{a}{b}\n{c}{divider}{d}", "1 Wording (2) = {a}{b}")
     == blank_of("??\n?{divider}?", "1 Wording (2)")
 }
+
+fn first_clue_in(blank: Str) -> Text { (blank.cut_text("\nAcross\n").1 else "").cut('\n').0 }
+
+test "a clue keeps the setter's spacing" {
+  line = each("1...buy and sell (5)", "1.Buy(5)", "1.5 litres (5)", "1 ... and sell (5)*")
+  expect first_clue_in(blank_of("TRADE", line)) == line
+}
+
+// Picks one of the choices by a generated number.
+fn pick(choices: [Str], n: u8) -> Str { choices[Int(n) % choices.size] }
+
+// Pieces of wording, as they're written and as they're printed.
+table Piece   | written: Str | printed: Str {
+  word        | "Buy"        | "Buy"
+  accented    | "café語"     | "café語"
+  number      | "22 "        | "22 "
+  reference   | "7-Down"     | "7-Down"
+  space       | " "          | " "
+  spaces      | " \t\u{a0}"  | " "
+  dot         | "."          | "."
+  comma       | ","          | ","
+  apostrophe  | "'"          | "'"
+  aside       | "(abbr.)"    | "(abbr.)"
+  year        | "(1965)"     | "(1965)"
+  hidden_sign | `\=`         | "="
+  hidden_size | `\(4)`       | "(4)"
+  hidden_word | `\see`       | "see"
+  backslash   | `\\`         | `\`
+}
+
+test "a clue is printed as it was written, up to its answer" (
+  pieces: List<Piece>,
+  picks: (u8, u8, u8),
+) {
+  numbers = pick(["1 A", "1.", "1:", "1) ", "1,5 ", "1A & 5D: ", "1 / 5 down "], picks.0)
+  length = pick(["", " (2)", "(1,1)", " (1, 1)*", " (2, two words)", " (1-1)."], picks.1)
+  answer = pick(["", " = QZ", "=qz", " = Q Z (2)", " = X = Y"], picks.2)
+  written = pieces.map(piece => piece.written).join("")
+  printed = pieces.map(piece => piece.printed).join("")
+  if printed.trim().starts_with(",") { return }  // That would carry on the clue's numbers.
+  expect first_clue_in(blank_of("QZ", "{numbers}{written}{length}{answer}"))
+    == "{numbers}{printed}{length}".words().list().join(" ")
+}

@@ -45,11 +45,12 @@ fn continues(kind: Kind, chars: [Char], at: Int) -> Bool {
   kind != :mark and kind_of(chars[at]) == kind
 }
 
-// Returns the text that the tokens came from, without its backslashes.
+// Returns the text that the tokens came from, without its backslashes. It includes any space before
+// the first one, so a line can be printed a part at a time.
 pub fn printed(tokens: [Token]) -> Text {
   var text = ""
-  for at, token in tokens {
-    if at > 0 and token.follows_space { text.push(' ') }
+  for token in tokens {
+    if token.follows_space { text.push(' ') }
     text.add(token.text)
   }
 

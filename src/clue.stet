@@ -2,7 +2,7 @@
 import ./grid { Line, is_letter_or_digit }
 import ./layout { Direction }
 import ./lengths { NumberTooLarge, StatedLength, last_length_in }
-import ./mentions { read_head, read_see, references_in }
+import ./mentions { Head, read_head, read_see, references_in }
 import ./numbering { Label, Numbering }
 import ./tokens { Token, printed, tokenize }
 
@@ -32,23 +32,85 @@ pub fn read_clue(line: Line, list: Direction, numbering: Numbering) -> Clue {
   }
 }
 
+// A line's tokens are its head, its wording, its length and its answer, in that order.
+data Split {
+  head: Head,
+  wording_end: Int,
+  length_end: Int,
+  answer_start: Int,
+  length: StatedLength?,
+}
+
 // Whatever follows an = or the length is taken for the answer, so that a slip in writing an answer
 // doesn't put it in front of the solver.
-fn clue_from(tokens: [Token], line: Int, list: Direction, numbering: Numbering) -> Clue {
+fn split_line(tokens: [Token], list: Direction) -> Split {
+  claim if succeeds {
+    0
+      < result.head.size
+      <= result.wording_end
+      <= result.length_end
+      <= result.answer_start
+      <= tokens.size
+  }
+
+  // No letter or digit that follows an = or the length is printed.
+  claim if succeeds {
+    every sign in 0..result.answer_start {
+      if tokens[sign].is_one_of(["="]) { not has_letters(tokens[sign..result.answer_start]) }
+    }
+  }
+
+  claim if succeeds {
+    not has_letters(tokens[result.length_end..result.answer_start])
+  }
+
+  // Nothing is left out unless it has a letter or a digit.
+  claim if succeeds {
+    result.answer_start == tokens.size or has_letters(tokens[result.answer_start..])
+  }
+
+  split_before_sign(tokens[..answer_sign_in(tokens) else tokens.size], list)
+}
+
+fn split_before_sign(tokens: [Token], list: Direction) -> Split {
   head = read_head(tokens, list) else fail Unreadable.no_number
-  rest = tokens[head.size..]
-  equals = answer_sign_in(rest) else rest.size
-  found = last_length_in(rest[..equals])
-  wording_end = found?.start else equals
-  length_end = found?.end else equals
+  end = tokens.size
+  found = last_length_in(tokens[head.size..])
+    else return Split { head, wording_end: end, length_end: end, answer_start: end, length: none }
+  wording_end = head.size + found.start
+  length_end = head.size + found.end
 
   // Punctuation after the length, such as a star that marks a themed clue, stays with the clue.
-  answer_start = if has_letters(rest[length_end..equals]) { length_end } else { equals }
-  answer = rest[answer_start..]
+  answer_start = if has_letters(tokens[length_end..]) { length_end } else { end }
+  Split { head, wording_end, length_end, answer_start, length: found.length }
+}
 
+fn clue_from(tokens: [Token], line: Int, list: Direction, numbering: Numbering) -> Clue {
+  // The printed clue is all of the line that comes before its answer.
+  claim if succeeds and split_line(tokens, list) returns split {
+    result.printed.line() == printed(tokens[..split.answer_start])
+  }
+
+  split = split_line(tokens, list)
+  answer = tokens[split.answer_start..]
+  Clue {
+    ..clue_before_answer(tokens[..split.answer_start], split, line, list, numbering),
+    answer: if answer.is_empty() { none } else { printed(answer).trim().trim_prefix("=").trim() },
+  }
+}
+
+// The answer's tokens aren't passed in, so nothing that's printed can come from them.
+fn clue_before_answer(
+  tokens: [Token],
+  split: Split,
+  line: Int,
+  list: Direction,
+  numbering: Numbering,
+) -> Clue {
+  head = split.head
   var entries: List<Label> = [head.first]
   for part in head.later_parts { entries.push(part.resolve(list, numbering)) }
-  wording = rest[..wording_end]
+  wording = tokens[head.size..split.wording_end]
   see = if head.later_parts.is_empty() { read_see(wording) } else { none }
   references = if see is none { references_in(wording) } else { List() }
   Clue {
@@ -57,14 +119,45 @@ fn clue_from(tokens: [Token], line: Int, list: Direction, numbering: Numbering) 
     see: see.map(mention => mention.resolve(list, numbering)),
     references: references.map(mention => mention.resolve(list, numbering)),
     words: wording.filter(token => token.kind is :word | :number).map(token => token.text),
-    length: found?.length,
+    length: split.length,
     printed: Printed {
       numbers: printed(tokens[..head.size]),
       wording: printed(wording),
-      length: printed(rest[wording_end..answer_start]),
+      length: printed(tokens[split.wording_end..]),
     },
-    answer: if answer.is_empty() { none } else { printed(answer).trim().trim_prefix("=").trim() },
+    answer: none,
   }
+}
+
+// Two lines that differ only in the answer after an = are the same clue in every other way.
+pub proof fn clue_ignores_its_answer(
+  a: [Token],
+  b: [Token],
+  sign: Size,
+  line: Int,
+  list: Direction,
+  numbering: Numbering,
+) {
+  require sign < a.size and sign < b.size and a[..sign + 1] == b[..sign + 1]
+  require a[sign].is_one_of(["="]) and has_letters(a[sign..]) and has_letters(b[sign..])
+
+  claim if clue_from(a, line, list, numbering) returns one
+      and clue_from(b, line, list, numbering) returns other {
+    one == Clue { ..other, answer: one.answer }
+  }
+
+  same_answer_sign(a, b, sign)
+  spec end = answer_sign_in(a) else 0
+  prove a[..end] == b[..end]
+  prove if split_line(a, list) returns one and split_line(b, list) returns other {
+    one == other and one.answer_start <= end and a[..one.answer_start] == b[..one.answer_start]
+  }
+}
+
+proof fn same_answer_sign(a: [Token], b: [Token], sign: Size) {
+  require sign < a.size and sign < b.size and a[..sign + 1] == b[..sign + 1]
+  require a[sign].is_one_of(["="]) and has_letters(a[sign..]) and has_letters(b[sign..])
+  claim answer_sign_in(a) is some(at) and at <= sign and answer_sign_in(b) == at
 }
 
 // An = with no letters after it, as in "2 + 2 = ?", is part of the clue.

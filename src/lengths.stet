@@ -14,6 +14,8 @@ pub fn number_in(token: Token) -> u32 {
 }
 
 pub fn last_length_in(tokens: [Token]) -> FoundLength? {
+  claim if succeeds and result is some(found) { 0 <= found.start < found.end <= tokens.size }
+
   var close: Int? = none
   for at, token in reverse tokens {
     if token.is_one_of([")"]) {

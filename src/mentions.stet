@@ -27,6 +27,8 @@ data Suffix { direction: Direction, end: Int }
 
 // Reads "1", "1.", "1,5", "1/5d" or "1 across & 5 down". The first part is in the clue's own list.
 pub fn read_head(tokens: [Token], list: Direction) -> Head? {
+  claim if succeeds and result is some(head) { 0 < head.size <= tokens.size }
+
   if tokens.first()?.kind != :number { return none }
   first = Label { number: number_in(tokens[0]), direction: list }
   var at = 1

@@ -207,3 +207,21 @@ test "any clue at all is proofread" (choices: List<u8>) {
   expect not proofread(crossword).is_empty()
   expect not blank_page(crossword).contains("QZ")
 }
+
+// The ways that an answer gets written, with @ for its letters.
+const answer_forms = [
+  " = @", "=@", " = @ (2)", " (2) @", "(2)@", " (2) [@]", " (2) = @ = @", " @", ": @ (2)",
+]
+
+test "whatever comes before an answer, the blank puzzle doesn't depend on it" (
+  choices: List<u8>,
+  form: u8,
+) {
+  line = choices.map(n => fragments[Int(n) % fragments.size]).join("").replace("\n", " ")
+  blanks = ["QZ", "XJ"].map(word => {
+    answer = answer_forms[Int(form) % answer_forms.size].replace("@", word)
+    blank_page(read_crossword("Grid:\n{word}\nAcross:\n1 A {line}.{answer}\nDown:"))
+  })
+
+  expect blanks[0] == blanks[1]
+}

@@ -48,6 +48,8 @@ fn continues(kind: Kind, chars: [Char], at: Int) -> Bool {
 // Returns the text that the tokens came from, without its backslashes. It includes any space before
 // the first one, so a line can be printed a part at a time.
 pub fn printed(tokens: [Token]) -> Text {
+  claim result.bytes == spelling(tokens)
+
   var text = ""
   for token in tokens {
     if token.follows_space { text.push(' ') }
@@ -55,6 +57,14 @@ pub fn printed(tokens: [Token]) -> Text {
   }
 
   text
+}
+
+pub spec fn spelling(tokens: [Token]) -> [u8] {
+  tokens.flat_map(token => if token.follows_space {
+    " ".bytes + token.text.bytes
+  } else {
+    token.text.bytes
+  })
 }
 
 // Whether this is one of the given words or marks, in any case.

@@ -40,7 +40,8 @@
 - A linked answer's words may break anywhere, and not only where its entries end.
 - A `See` line may also lead to a clue that only names its entry, as "With 5-Down, …" does. If that
   clue states a length, it's for its own entry, and the `See` line has to state one too.
-- A clue may not refer to its own number.
+- A clue may not refer to its own number. A `See` line may, as in `5 See 1,5`. Its first number is
+  where it leads, and the others only have to be in the grid.
 - A number from 1500 to 2099 in parentheses is a year, and not a length.
 - A written answer may differ from the grid in case and punctuation, and may have accents that the
   grid leaves off. If it has several words, their sizes have to be the stated ones, but a hyphen and a

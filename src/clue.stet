@@ -15,7 +15,7 @@ pub data Clue {
   line: Int,
   entries: List<Label>,  // The one that it's listed under, and then the rest of a linked answer.
   see: Label?,  // Where it sends the solver, if it says only "See 1".
-  references: List<Label>,  // The entries that any other wording names.
+  references: List<Label>,  // Any other entries that it names, such as the 5 of "See 1,5".
   words: List<Text>,  // The wording, without punctuation or anything that follows a backslash.
   length: StatedLength?,
   printed: Printed,
@@ -111,12 +111,12 @@ fn clue_before_answer(
   var entries: List<Label> = [head.first]
   for part in head.later_parts { entries.push(part.resolve(list, numbering)) }
   wording = tokens[head.size..split.wording_end]
-  see = if head.later_parts.is_empty() { read_see(wording) } else { none }
-  references = if see is none { references_in(wording) } else { List() }
+  see = if head.later_parts.is_empty() { read_see(wording) } else { List() }
+  references = if see.is_empty() { references_in(wording) } else { copy see[1..] }
   Clue {
     line,
     entries,
-    see: see.map(mention => mention.resolve(list, numbering)),
+    see: see.first().map(mention => mention.resolve(list, numbering)),
     references: references.map(mention => mention.resolve(list, numbering)),
     words: wording.filter(token => token.kind is :word | :number).map(token => token.text),
     length: split.length,

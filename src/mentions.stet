@@ -74,14 +74,22 @@ fn is_part_of_head(tokens: [Token], suffix: Suffix) -> Bool {
 
 fn is_lower_case(token: Token) -> Bool { token.text == token.text.lower_ascii() }
 
-// If the wording is no more than "See 1", "See 1 across" or "See 1,5", returns the first entry.
-pub fn read_see(wording: [Token]) -> Mention? {
-  [see, number, ..] = wording else return none
-  if not see.is_one_of(["see"]) or number.kind != :number { return none }
-  var at = suffix_of(wording, 1)?.end else 2
-  while has_another_part(wording, at) { at = suffix_of(wording, at + 1)?.end else (at + 2) }
-  if not wording[at..].all(token => token.is_one_of(["."])) { return none }
-  Mention { number: number_in(number), direction: suffix_of(wording, 1)?.direction }
+// If the wording is no more than "See 1", "See 1 across" or "See 1,5", returns each of its entries.
+// Otherwise it returns nothing.
+pub fn read_see(wording: [Token]) -> List<Mention> {
+  [see, number, ..] = wording else return []
+  if not see.is_one_of(["see"]) or number.kind != :number { return [] }
+  var numbers_at: List<Int> = [1], end = suffix_of(wording, 1)?.end else 2
+  while has_another_part(wording, end) {
+    numbers_at.push(end + 1)
+    end = suffix_of(wording, end + 1)?.end else (end + 2)
+  }
+
+  if not wording[end..].all(token => token.is_one_of(["."])) { return [] }
+  numbers_at.map(at => Mention {
+    number: number_in(wording[at]),
+    direction: suffix_of(wording, at)?.direction,
+  })
 }
 
 // Finds "5 down", "5d", "see 5", and each entry of "1,5 down", "1 and 5 down" or "1-, 5- or

@@ -153,7 +153,9 @@ fn faults_in(clue: Clue, grid: Grid) -> List<ClueFault> {
   faults += clue.references
     .filter(label => not entries.has(label))
     .map(label => ClueFault.dangling_reference(label))
-  if clue.references.has(clue.label()) { faults.push(:self_reference) }
+
+  // "See 1,5" spells out the linked answer, so it may name the entry that it's listed under.
+  if clue.see is none and clue.references.has(clue.label()) { faults.push(:self_reference) }
   if answer_fault(clue, grid) is some(fault) { faults.push(fault) }
   if gives_away_answer(clue, grid) { faults.push(:gives_away_answer) }
   faults

@@ -104,6 +104,12 @@ test "a See line leads to a clue that includes its entry" {
     == ["line 9, 2 down: the clue says to see 1 down, {nowhere}"]
 }
 
+test "every entry that a See line names is in the grid" {
+  expect corrections_to("1,2 Phrase\n3 Line", "1 Motor\n2 See 1 across, 2").is_empty()
+  expect corrections_to("1,2 Phrase\n3 Line", "1 Motor\n2 See 1 across, {each("99", "99 down")}")
+    == ["line 10, 2 down: the clue refers to 99 down, which isn't in the grid"]
+}
+
 test "See lines that lead to each other don't cover anything" {
   expect corrections_to("1 See 3\n3 See 1") == [
     "line 6, 1 across: the clue says to see 3 across, where no clue includes this entry",

@@ -11,7 +11,9 @@
 - **May one entry be part of two answers?** Some papers allow it, but it's more often a slip, so we
   report it.
 - **Is a bare number in a clue a reference,** as in "Friend of 12"? It can't be told from "Catch 22",
-  so it isn't checked.
+  so it isn't checked. Nor is the 12 of "12, 5 down", since it might be "In 1966, 5 down".
+- **Is "3D" a reference?** We take `2D` and `3D` for words, except after "see" or before "'s", so they
+  aren't checked. Any other, such as `12A` or `4D`, is a reference, and "Seat 12A" needs a backslash.
 - **Does a clue that spells out its own answer "reveal a solution letter"?** We say that it does. It's
   reported, and the blank puzzle leaves out its text.
 
@@ -42,6 +44,8 @@
   clue states a length, it's for its own entry, and the `See` line has to state one too.
 - A clue may not refer to its own number. A `See` line may, as in `5 See 1,5`. Its first number is
   where it leads, and the others only have to be in the grid.
+- A number isn't a reference if it begins with 0, or is part of something like `B12`, `B-52`, `£5`,
+  `2-1` or `2.5`.
 - A number from 1500 to 2099 in parentheses is a year, and not a length.
 - A written answer may differ from the grid in case and punctuation, and may have accents that the
   grid leaves off. If it has several words, their sizes have to be the stated ones, but a hyphen and a

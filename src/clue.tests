@@ -83,6 +83,10 @@ test "the ways to refer to an entry" {
   expect references_of(each("5-, 6- and 7-Down", "5, 6 or 7 down")) == "5 down, 6 down, 7 down"
   expect references_of(each("Like 2,4 across", "Like 2/4ac")) == "2 down, 4 across"
   expect references_of("Pet (see 2)") == "2 down"
+  expect references_of("Friend of 12A") == "12 across"
+  expect references_of("12A-15A") == "12 across, 15 across"
+  expect references_of(each("Pet (see 3D)", "3D's pet")) == "3 down"
+  expect references_of("Pet (see 2, 4 and 99)") == "2 down, 4 across, 99 across"
 }
 
 test "numbers that aren't references" {
@@ -90,6 +94,7 @@ test "numbers that aren't references" {
     == ""
   expect references_of(each("2.5 across", "10 Downing Street", "See 5 ships", `\2 down`, "1 a day"))
     == ""
+  expect references_of(each("3-1 down", "B-52 down", "4 downs", "See 5 or 6 ships", "In 2D")) == ""
 }
 
 test "a line that isn't a clue is refused" {

@@ -92,27 +92,29 @@ pub fn read_see(wording: [Token]) -> List<Mention> {
   })
 }
 
-// Finds "5 down", "5d", "see 5", and each entry of "1,5 down", "1 and 5 down" or "1-, 5- or
-// 7-Down".
+// Finds "5 down", "5d", "see 5", and each entry of "1,5 down", "1 and 5 down", "see 1, 5" or
+// "1-, 5- or 7-Down".
 pub fn references_in(wording: [Token]) -> List<Mention> {
+  after_see = numbers_after_see(wording)
+
   // A list's direction comes at its end, so this reads backward, and carries the direction for as
   // long as the list goes on. It takes a hyphen or a conjunction to make one, and not just a comma.
   var references = List<Mention>(), carried: Direction? = none, is_list = false
   for at, token in reverse wording {
     if not may_be_reference(wording, at) {
-      if token.is_one_of(["and", "or", "&"])
-          or (token.is_one_of(["-"]) and not token.follows_space) {
+      if token.is_one_of(["and", "or", "&"]) or is_hyphen(token) {
         is_list = true
       } else if not token.is_one_of([",", "/"]) {
         carried = none
       }
-    } else if reference_direction(wording, at) is some(direction) {
-      references.push(Mention { number: number_in(token), direction })
-      carried = direction
+    } else if suffix_of(wording, at) is some(suffix)
+        and (after_see.has(at) or not is_2d_or_3d(wording, at)) {
+      references.push(Mention { number: number_in(token), direction: suffix.direction })
+      carried = suffix.direction
       is_list = false
     } else if carried is not none and is_list {
       references.push(Mention { number: number_in(token), direction: carried })
-    } else if (carried is not none and is_linked_to_next(wording, at)) or follows_see(wording, at) {
+    } else if (carried is not none and is_linked_to_next(wording, at)) or after_see.has(at) {
       references.push(Mention { number: number_in(token), direction: none })
     } else {
       carried = none
@@ -122,42 +124,73 @@ pub fn references_in(wording: [Token]) -> List<Mention> {
   references.reversed()
 }
 
-// Leaves out the likes of "B12 down", "£5 down", "2-0 down" and "1,000 down".
+// Leaves out the likes of "B12 down", "£5 down", "2-1 down", "B-52 down" and "1,000 down". A number
+// after any other mark may be a reference, since a missed one would go to print.
 fn may_be_reference(wording: [Token], at: Int) -> Bool {
   token = wording[at]
   if token.kind != :number or token.text.starts_with("0") { return false }
-  at == 0
-    or token.follows_space
-    or wording[at - 1].is_one_of(["(", "[", ",", "/", "&", "\"", "'", "“", "‘", "—", "…"])
-    or (at >= 2 and wording[at - 2..at].all(before => before.is_one_of(["."])))
+  if at == 0 or token.follows_space { return true }
+  before = wording[at - 1]
+  if before.kind == :word or before.is_one_of(["£", "$", "€", "¥"]) { return false }
+  if at == 1 or before.follows_space { return true }
+  stem = wording[at - 2]
+  match stem.kind {
+    :number => not is_hyphen(before) and not before.is_one_of([".", ":"])
+    :word => {
+      // The A of "12A-15A" belongs to the number before it.
+      follows_number = at > 2 and wording[at - 3].kind == :number
+      not is_hyphen(before) or stem.text != stem.text.upper_ascii() or follows_number
+    }
+    :mark | :literal => true
+  }
 }
 
-// A capital initial isn't a direction here, since "3D" is a word.
-fn reference_direction(wording: [Token], at: Int) -> Direction? {
-  suffix = try suffix_of(wording, at)
-  if wording[suffix.end - 1].text is "A" | "D" { none } else { suffix.direction }
+// These two are everyday words, unlike "12D" and "3A".
+fn is_2d_or_3d(wording: [Token], at: Int) -> Bool {
+  wording[at].text is "2" | "3" and wording[at + 1].text == "D"
 }
 
 fn is_linked_to_next(wording: [Token], at: Int) -> Bool {
   has_another_part(wording, at + 1) and not wording[at + 2].follows_space
 }
 
-// "See 5" has to end its phrase, unlike "See 5 ships".
-fn follows_see(wording: [Token], at: Int) -> Bool {
-  at > 0 and wording[at - 1].is_one_of(["see"]) and wording.get(at + 1)?.kind is none | some(:mark)
+// Returns the positions of the numbers in "see 5" or "see 1, 5 and 7". They have to end their
+// phrase, unlike those in "See 5 or 6 ships".
+fn numbers_after_see(wording: [Token]) -> Set<Int> {
+  var found = Set<Int>()
+  for start, token in wording {
+    if not token.is_one_of(["see"]) { continue }
+    var pending = List<Int>(), at = start + 1
+    while wording.get(at)?.kind == :number {
+      pending.push(at)
+      at = suffix_of(wording, at)?.end else (at + 1)
+      if wording.get(at)?.kind is none | some(:mark) { found.extend(replace(edit pending, [])) }
+      if wording.get(at) is some(mark) and mark.is_one_of([",", "/", "&"]) { at += 1 }
+      if wording.get(at) is some(word) and word.is_one_of(["and", "or"]) { at += 1 }
+    }
+  }
+
+  found
+}
+
+// A word processor may have turned a hyphen into one of its relatives.
+fn is_hyphen(token: Token) -> Bool {
+  not token.follows_space and token.is_one_of(["-", "\u{2010}", "\u{2011}", "–"])
 }
 
 // Reads the direction in "5 down", "5-Down", "5dn" or "5d", given the position of the number.
 fn suffix_of(tokens: [Token], number_at: Int) -> Suffix? {
-  next = try tokens.get(number_at + 1)
-  at = if next.is_one_of(["-"]) and not next.follows_space { number_at + 2 } else { number_at + 1 }
+  has_hyphen = is_hyphen(try tokens.get(number_at + 1))
+  at = if has_hyphen { number_at + 2 } else { number_at + 1 }
   word = try tokens.get(at)
-  may_be_initial = at == number_at + 1 and not word.follows_space
-  if word.is_one_of(["across", "across's", "across’s", "ac"])
-      or (may_be_initial and word.is_one_of(["a"])) {
+  may_be_initial = not has_hyphen and not word.follows_space
+  if word.is_one_of(["across", "across's", "across’s", "ac", "ac's", "ac’s"])
+      or (may_be_initial and word.is_one_of(["a", "a's", "a’s"]))
+      or (has_hyphen and word.is_one_of(["acrosses"])) {
     Suffix { direction: :across, end: at + 1 }
-  } else if word.is_one_of(["down", "down's", "down’s", "dn"])
-      or (may_be_initial and word.is_one_of(["d"])) {
+  } else if word.is_one_of(["down", "down's", "down’s", "dn", "dn's", "dn’s"])
+      or (may_be_initial and word.is_one_of(["d", "d's", "d’s"]))
+      or (has_hyphen and word.is_one_of(["downs"])) {
     Suffix { direction: :down, end: at + 1 }
   } else {
     none

@@ -1,4 +1,5 @@
 import ./crossword { read_crossword }
+import ./helpers { pick }
 
 fn blank_of(grid: Str, across: Str) -> Text {
   blank_page(read_crossword("Grid:\n{grid}\nAcross:\n{across}\nDown:"))
@@ -40,9 +41,6 @@ test "a clue keeps the setter's spacing" {
   line = each("1...buy and sell (5)", "1.Buy(5)", "1.5 litres (5)", "1 ... and sell (5)*")
   expect first_clue_in(blank_of("TRADE", line)) == line
 }
-
-// Picks one of the choices by a generated number.
-fn pick(choices: [Str], n: u8) -> Str { choices[Int(n) % choices.size] }
 
 // Pieces of wording, as they're written and as they're printed.
 table Piece   | written: Str | printed: Str {

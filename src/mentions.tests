@@ -1,0 +1,141 @@
+// Builds wording from known references, and expects to find just those.
+import ./helpers { pick }
+import ./tokens { tokenize }
+
+// Each comes straight before a reference.
+const openers = [
+  "",
+  "Like ",
+  "(",
+  "“",
+  "«",
+  "*",
+  "#",
+  "No.",
+  "Pet:",
+  "Pet;",
+  "Pet?",
+  "Pet—",
+  "Pet–",
+  "Pet...",
+  "Anti-",
+  `\(`,
+]
+
+const across_spellings = [
+  " across",
+  " ACROSS",
+  "-Across",
+  "\u{2011}Across",
+  "–Across",
+  "across",
+  " across’s",
+  "-Acrosses",
+  "ac",
+  " Ac.",
+  "ac's",
+  "a",
+  "A",
+  "A’s",
+]
+
+const down_spellings = [
+  " down",
+  " DOWN",
+  "-Down",
+  "\u{2010}Down",
+  "–Down",
+  "down",
+  "-Down's",
+  "-Downs",
+  "dn",
+  " Dn.",
+  "dn’s",
+  "d",
+  "D",
+  "d's",
+]
+
+const lookalikes = [
+  "Catch 22",
+  "3D film",
+  "B12 down",
+  "£5 down",
+  "2-1 down",
+  "10 Downing Street",
+  "1 a day",
+  `\7 down`,
+  `7 \down`,
+  "See 5 ships",
+]
+
+// 2D and 3D are words, and clue.tests has them.
+type Number = Int where 4 <= it <= 300
+type Numbers = List<Number> where 1 <= it.size <= 4
+
+type Phrase =
+  | single(opener: u8, number: Number, direction: Direction, spelling: u8)
+  | list(first: Numbers, last: Number, direction: Direction, style: u8)
+  | linked(first: Numbers, last: Number, direction: Direction)
+  | see(numbers: Numbers, separator: u8)
+  | lookalike(choice: u8)
+
+fn joined(numbers: [Number], separator: Str) -> Text {
+  numbers.map(number => "{number}").join(separator)
+}
+
+fn Phrase.written(self) -> Text {
+  match self {
+    :single(opener, number, direction, spelling) => {
+      suffix = if direction == :across {
+        pick(across_spellings, spelling)
+      } else {
+        pick(down_spellings, spelling)
+      }
+
+      "{pick(openers, opener)}{number}{suffix}"
+    }
+    :list(first, last, direction, style) => match style % 4 {
+      0 => "{joined(first, ", ")} and {last} {direction.name}"
+      1 => "{joined(first, " & ")} & {last} {direction.name}"
+      2 => "{joined(first, "-, ")}- or {last}-{direction.name}"
+      else => "{joined(first, "–/")}–/{last}–{direction.name}"
+    }
+    :linked(first, last, direction) => "{joined(first, ",")}/{last} {direction.name}"
+    :see(numbers, separator) =>
+      "(see {joined(numbers, pick([",", ", ", "/", " & ", " and ", ", or "], separator))})"
+    :lookalike(choice) => pick(lookalikes, choice)
+  }
+}
+
+fn Phrase.mentions(self) -> List<Mention> {
+  match self {
+    :single(_, number, direction, _) => [Mention { number, direction }]
+    :list(first, last, direction, _) =>
+      (first + [last]).map(number => Mention { number, direction })
+    :linked(first, last, direction) => first.map(number => Mention { number, direction: none })
+      + [Mention { number: last, direction }]
+    :see(numbers, _) => numbers.map(number => Mention { number, direction: none })
+    :lookalike(_) => []
+  }
+}
+
+test "every reference is found, and nothing else" (phrases: List<Phrase>, link: u8) {
+  wording =
+    phrases.map(phrase => phrase.written()).join(pick([" with ", ", not ", "; ", "? "], link))
+  expect references_in(tokenize(wording)) == phrases.flat_map(phrase => phrase.mentions())
+}
+
+test "every spelling of a reference is found after every opener" {
+  for opener in openers {
+    for (direction, spellings) in [
+      (Direction.across, across_spellings),
+      (Direction.down, down_spellings),
+    ] {
+      for spelling in spellings {
+        expect references_in(tokenize("{opener}12{spelling}"))
+          == [Mention { number: 12, direction }]
+      }
+    }
+  }
+}

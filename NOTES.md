@@ -39,6 +39,8 @@
   becomes one, no space is added, and control characters become U+FFFD.
 - A clue spells out its answer if the whole answer is one of its words, or several in a row. Its
   wording is then printed as `[withheld]`. An answer that's hidden inside other words is fair.
+- A note in a length, as in `(7, two words)`, is checked like wording. A withheld clue loses such a
+  length, and keeps a plain one.
 - A linked answer's words may break anywhere, and not only where its entries end.
 - A `See` line may also lead to a clue that only names its entry, as "With 5-Down, …" does. If that
   clue states a length, it's for its own entry, and the `See` line has to state one too.

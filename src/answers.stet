@@ -25,7 +25,6 @@ pub fn answer_fault(clue: Clue, grid: Grid) -> ClueFault? {
 // Whether the wording has the clue's whole answer as a word, or as several in a row. An answer
 // that's hidden inside other words is a fair cryptic clue.
 pub fn gives_away_answer(clue: Clue, grid: Grid) -> Bool {
-  if clue.see is not none { return false }
   words = clue.words.map(word => letters_of(word))
   (grid_answer(clue, grid) is some(in_grid) and is_spelled_out(in_grid.char_list(), words))
     or (clue.answer is some(written) and is_spelled_out(letters_of(written), words))

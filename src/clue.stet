@@ -16,7 +16,7 @@ pub data Clue {
   entries: List<Label>,  // The one that it's listed under, and then the rest of a linked answer.
   see: Label?,  // Where it sends the solver, if it says only "See 1".
   references: List<Label>,  // Any other entries that it names, such as the 5 of "See 1,5".
-  words: List<Text>,  // The wording, without punctuation or anything that follows a backslash.
+  words: List<Text>,  // What could spell out an answer, so not "See 1" or what follows a backslash.
   length: StatedLength?,
   printed: Printed,
   answer: Text?,
@@ -112,18 +112,31 @@ fn clue_before_answer(
   for part in head.later_parts { entries.push(part.resolve(list, numbering)) }
   wording = tokens[head.size..split.wording_end]
   see = if head.later_parts.is_empty() { read_see(wording) } else { List() }
-  references = if see.is_empty() { references_in(wording) } else { copy see[1..] }
+
+  // A note in the length, as in (7, two words), is printed, so it's checked like the wording.
+  length = tokens[split.wording_end..]
+  var words = length.filter(token => token.kind == :word)
+  if see.is_empty() {
+    words = wording.filter(token => token.kind is :word | :number) + words
+  }
+
+  references = if see.is_empty() {
+    references_in(tokens[head.size..])
+  } else {
+    see[1..] + references_in(length)
+  }
+
   Clue {
     line,
     entries,
     see: see.first().map(mention => mention.resolve(list, numbering)),
     references: references.map(mention => mention.resolve(list, numbering)),
-    words: wording.filter(token => token.kind is :word | :number).map(token => token.text),
+    words: words.map(token => token.text),
     length: split.length,
     printed: Printed {
       numbers: printed(tokens[..head.size]),
       wording: printed(wording),
-      length: printed(tokens[split.wording_end..]),
+      length: printed(length),
     },
     answer: none,
   }

@@ -23,11 +23,11 @@ fn puzzle_of(crossword: Crossword) -> Puzzle {
 }
 
 fn safe_to_print(clue: Clue, grid: Grid) -> Printed {
-  if gives_away_answer(clue, grid) {
-    Printed { ..clue.printed, wording: " [withheld]" }
-  } else {
-    clue.printed
-  }
+  if not gives_away_answer(clue, grid) { return clue.printed }
+
+  // The answer may be in the length's note.
+  length = if clue.length?.has_note == true { "" } else { clue.printed.length[..] }
+  Printed { numbers: clue.printed.numbers, wording: " [withheld]", length }
 }
 
 // Whatever the letters and the answers are, the blank puzzle is the same, as long as the same clues
@@ -38,6 +38,7 @@ pub proof fn blank_page_ignores_the_solution(a: Crossword, b: Crossword) {
   require every at in 0..a.clues.size {
     a.clues[at].label() == b.clues[at].label()
       and a.clues[at].printed == b.clues[at].printed
+      and a.clues[at].length == b.clues[at].length
       and gives_away_answer(a.clues[at], a.grid) == gives_away_answer(b.clues[at], b.grid)
   }
 

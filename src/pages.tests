@@ -13,6 +13,8 @@ test "however an answer is written, it isn't in the blank puzzle" {
     "1 Pet (3 CAT",
     "1 Pet: CAT (3)",
     "1 Pet (3) CAT (3)",
+    "1 Pet (3, hyphenated CAT)",
+    "1 See 2 (3, two words: C AT)",
     "1 CAT Pet",
     "1 Pet [cat]",
     "CAT",

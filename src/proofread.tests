@@ -92,6 +92,23 @@ test "a reference is to another entry in the grid" {
   ]
 }
 
+test "a note in a length is checked like the wording" {
+  expect corrections_to(
+    "1,3 Phrase (6, two words, like 9 down)\n3 See 1 (3, 2 words, see 8)",
+    down_with_lengths,
+  )
+    == [
+      "line 6, 1 across: the clue refers to 9 down, which isn't in the grid",
+      "line 7, 3 across: the clue refers to 8 across, which isn't in the grid",
+    ]
+  expect corrections_to("1,3 Phrase (6, two words: CAT ROW)", down_with_lengths)
+    == ["line 6, 1 across: the clue spells out its own answer, so the blank puzzle withholds it"]
+}
+
+test "a See line doesn't give away SEE" {
+  expect corrections_to("1,2 Phrase\n2 See 1", "", "TO|SEE").is_empty()
+}
+
 test "a See line leads to a clue that includes its entry" {
   nowhere = "where no clue includes this entry"
   expect corrections_to("1 Pet\n3 See 1")

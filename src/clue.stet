@@ -2,7 +2,7 @@
 import ./grid { Line, is_letter_or_digit }
 import ./layout { Direction }
 import ./lengths { NumberTooLarge, StatedLength, last_length_in }
-import ./mentions { Head, read_head, read_see, references_in }
+import ./mentions { Head, read_head, read_see, references_in, stated_direction }
 import ./numbering { Label, Numbering }
 import ./tokens { Token, printed, tokenize }
 
@@ -91,12 +91,41 @@ fn clue_from(tokens: [Token], line: Int, list: Direction, numbering: Numbering) 
     result.printed.line() == printed(tokens[..split.answer_start])
   }
 
+  // No reference is dropped from what's printed, and nor is any number of a "See" line.
+  claim if succeeds and split_line(tokens, list) returns split {
+    keeps_references(result, tokens[split.head.size..split.wording_end])
+      and keeps_references(result, tokens[split.wording_end..split.answer_start])
+      and (result.see is none or keeps_numbers(result, tokens[split.head.size..split.wording_end]))
+  }
+
   split = split_line(tokens, list)
   answer = tokens[split.answer_start..]
   Clue {
     ..clue_before_answer(tokens[..split.answer_start], split, line, list, numbering),
     answer: if answer.is_empty() { none } else { printed(answer).trim().trim_prefix("=").trim() },
   }
+}
+
+spec fn keeps_references(clue: Clue, tokens: [Token]) -> Bool {
+  every at in 0..tokens.size {
+    if stated_direction(tokens, at) is not none { keeps(clue, tokens, at) }
+  }
+}
+
+spec fn keeps_numbers(clue: Clue, tokens: [Token]) -> Bool {
+  every at in 0..tokens.size {
+    if tokens[at].kind == :number { keeps(clue, tokens, at) }
+  }
+}
+
+spec fn keeps(clue: Clue, tokens: [Token], at: Int) -> Bool {
+  (clue.see is some(target) and is_label_at(target, tokens, at))
+    or any label in clue.references { is_label_at(label, tokens, at) }
+}
+
+spec fn is_label_at(label: Label, tokens: [Token], at: Int) -> Bool {
+  parsed_int(tokens[at].text) == label.number
+    and (stated_direction(tokens, at) is none or stated_direction(tokens, at) == label.direction)
 }
 
 // The answer's tokens aren't passed in, so nothing that's printed can come from them.
@@ -120,12 +149,8 @@ fn clue_before_answer(
     words = wording.filter(token => token.kind is :word | :number) + words
   }
 
-  references = if see.is_empty() {
-    references_in(tokens[head.size..])
-  } else {
-    see[1..] + references_in(length)
-  }
-
+  references =
+    (if see.is_empty() { references_in(wording) } else { copy see[1..] }) + references_in(length)
   Clue {
     line,
     entries,

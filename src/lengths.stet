@@ -10,6 +10,8 @@ pub data FoundLength { start: Int, end: Int, length: StatedLength }
 pub type NumberTooLarge {}
 
 pub fn number_in(token: Token) -> u32 {
+  claim if succeeds { parsed_int(token.text) == Int(result) }
+
   u32.of(token.text.to_int() else fail NumberTooLarge {}) else fail NumberTooLarge {}
 }
 

@@ -74,13 +74,64 @@ fn is_part_of_head(tokens: [Token], suffix: Suffix) -> Bool {
 
 fn is_lower_case(token: Token) -> Bool { token.text == token.text.lower_ascii() }
 
+// The direction that's stated for the number at this position, as in "5 down", "5-Down", "5dn" or
+// "5D", where the number comes first or follows a space or a parenthesis. The reader knows more
+// forms than these.
+pub spec fn stated_direction(tokens: [Token], at: Int) -> Direction? {
+  if not (0 <= at < tokens.size - 1) { return none }
+  number = tokens[at]
+  next = tokens[at + 1]
+  if number.kind != :number or number.text.starts_with("0") { return none }
+  if not (at == 0 or number.follows_space or is_mark(tokens[at - 1], "(")) { return none }
+  if (number.text == "2" or number.text == "3") and next.text == "D" { return none }
+
+  if not next.follows_space {
+    if next.is_one_of(["a"]) { return :across }
+    if next.is_one_of(["d"]) { return :down }
+    if is_mark(next, "-") and at + 2 < tokens.size { return direction_named(tokens[at + 2]) }
+  }
+
+  direction_named(next)
+}
+
+spec fn is_mark(token: Token, mark: Str) -> Bool { token.kind == :mark and token.text == mark }
+
+spec fn direction_named(word: Token) -> Direction? {
+  if word.is_one_of(["across", "ac"]) {
+    :across
+  } else if word.is_one_of(["down", "dn"]) {
+    :down
+  } else {
+    none
+  }
+}
+
+// Whether this is the number at that position, with any direction that's stated for it.
+spec fn Mention.is_at(self, tokens: [Token], at: Int) -> Bool {
+  parsed_int(tokens[at].text) == @number
+    and (stated_direction(tokens, at) is none or stated_direction(tokens, at) == @direction)
+}
+
 // If the wording is no more than "See 1", "See 1 across" or "See 1,5", returns each of its entries.
 // Otherwise it returns nothing.
 pub fn read_see(wording: [Token]) -> List<Mention> {
+  claim if succeeds and not result.is_empty() {
+    every at in 0..wording.size {
+      if wording[at].kind == :number {
+        any mention in result { mention.is_at(wording, at) }
+      }
+    }
+  }
+
   [see, number, ..] = wording else return []
   if not see.is_one_of(["see"]) or number.kind != :number { return [] }
   var numbers_at: List<Int> = [1], end = suffix_of(wording, 1)?.end else 2
   while has_another_part(wording, end) {
+    invariant 2 <= end <= wording.size and numbers_at.size > 0
+    invariant every at in 0..end {
+      if wording[at].kind == :number { numbers_at.has(at) }
+    }
+
     numbers_at.push(end + 1)
     end = suffix_of(wording, end + 1)?.end else (end + 2)
   }
@@ -95,12 +146,26 @@ pub fn read_see(wording: [Token]) -> List<Mention> {
 // Finds "5 down", "5d", "see 5", and each entry of "1,5 down", "1 and 5 down", "see 1, 5" or
 // "1-, 5- or 7-Down".
 pub fn references_in(wording: [Token]) -> List<Mention> {
+  claim if succeeds {
+    every at in 0..wording.size {
+      if stated_direction(wording, at) is not none {
+        any mention in result { mention.is_at(wording, at) }
+      }
+    }
+  }
+
   after_see = numbers_after_see(wording)
 
   // A list's direction comes at its end, so this reads backward, and carries the direction for as
   // long as the list goes on. It takes a hyphen or a conjunction to make one, and not just a comma.
   var references = List<Mention>(), carried: Direction? = none, is_list = false
   for at, token in reverse wording {
+    invariant every done in at..wording.size {
+      if stated_direction(wording, done) is not none {
+        any mention in references { mention.is_at(wording, done) }
+      }
+    }
+
     if not may_be_reference(wording, at) {
       if token.is_one_of(["and", "or", "&"]) or is_hyphen(token) {
         is_list = true
@@ -127,6 +192,8 @@ pub fn references_in(wording: [Token]) -> List<Mention> {
 // Leaves out the likes of "B12 down", "£5 down", "2-1 down", "B-52 down" and "1,000 down". A number
 // after any other mark may be a reference, since a missed one would go to print.
 fn may_be_reference(wording: [Token], at: Int) -> Bool {
+  claim if stated_direction(wording, at) is not none { result }
+
   token = wording[at]
   if token.kind != :number or token.text.starts_with("0") { return false }
   if at == 0 or token.follows_space { return true }
@@ -180,6 +247,13 @@ fn is_hyphen(token: Token) -> Bool {
 
 // Reads the direction in "5 down", "5-Down", "5dn" or "5d", given the position of the number.
 fn suffix_of(tokens: [Token], number_at: Int) -> Suffix? {
+  require number_at >= 0
+  claim if stated_direction(tokens, number_at) is some(stated) { result?.direction == stated }
+  claim if result is some(suffix) {
+    number_at + 2 <= suffix.end <= tokens.size
+      and every at in number_at + 1..suffix.end { tokens[at].kind != :number }
+  }
+
   has_hyphen = is_hyphen(try tokens.get(number_at + 1))
   at = if has_hyphen { number_at + 2 } else { number_at + 1 }
   word = try tokens.get(at)

@@ -69,7 +69,7 @@ pub spec fn spelling(tokens: [Token]) -> [u8] {
 
 // Whether this is one of the given words or marks, in any case.
 pub fn Token.is_one_of(self, choices: [Str]) -> Bool {
-  @kind != :literal and choices.any(choice => @text.equals_no_case_ascii(choice))
+  @kind is :word | :mark and choices.any(choice => @text.equals_no_case_ascii(choice))
 }
 
 fn texts_of(line: Str) -> List<Text> { tokenize(line).map(token => token.text) }

@@ -16,6 +16,9 @@
   aren't checked. Any other, such as `12A` or `4D`, is a reference, and "Seat 12A" needs a backslash.
 - **Does a clue that spells out its own answer "reveal a solution letter"?** We say that it does. It's
   reported, and the blank puzzle leaves out its text.
+- **When does the heading reveal an answer?** A title often hints at the theme, and any sentence may
+  share a short word with the grid. So we only count an answer if its line also has the entry's
+  number, or if a `Note:` puts it in capitals. "Note: The middle row is trade" isn't caught.
 
 ## Rules that must always hold
 1. An entry is a run of two or more white squares that ends only at a black square, a bar or the
@@ -24,7 +27,7 @@
 3. A puzzle never passes while an entry has no clue, or a clue is for an entry that isn't there.
 4. A puzzle never passes while a stated length is wrong. A linked answer's length is that of all its
    entries together.
-5. A puzzle never passes while a clue refers to an entry that isn't there.
+5. A puzzle never passes while a clue or a note refers to an entry that isn't there.
 6. The blank puzzle never reveals a solution letter.
 7. The solution matches the blank puzzle: the same squares, bars and numbers, with the setter's
    letters.
@@ -39,6 +42,8 @@
   becomes one, no space is added, and control characters become U+FFFD.
 - A clue spells out its answer if the whole answer is one of its words, or several in a row. Its
   wording is then printed as `[withheld]`. An answer that's hidden inside other words is fair.
+- A heading line that gives an answer away is printed as `[withheld]` in the blank puzzle, and in full
+  in the solution. References are checked in a `Note:`, but not in a title or a setter's name.
 - A note in a length, as in `(7, two words)`, is checked like wording. A withheld clue loses such a
   length, and keeps a plain one.
 - A linked answer's words may break anywhere, and not only where its entries end.

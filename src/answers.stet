@@ -3,11 +3,13 @@ import unicode
 import ./clue { Clue }
 import ./corrections { ClueFault }
 import ./grid { Grid, is_letter_or_digit, unfilled }
+import ./heading { HeadingLine }
+import ./numbering { Label }
 
 // Checks the answer that's written after a clue, if there is one.
 pub fn answer_fault(clue: Clue, grid: Grid) -> ClueFault? {
   written = try clue.answer
-  in_grid = try grid_answer(clue, grid)
+  in_grid = try grid_answer(clue.entries, grid)
   if not spells(letters_of(written), in_grid.char_list()) { return :wrong_answer(written, in_grid) }
 
   // An answer may be written as one word whatever its length says, and a wrong total is reported
@@ -25,9 +27,53 @@ pub fn answer_fault(clue: Clue, grid: Grid) -> ClueFault? {
 // Whether the wording has the clue's whole answer as a word, or as several in a row. An answer
 // that's hidden inside other words is a fair cryptic clue.
 pub fn gives_away_answer(clue: Clue, grid: Grid) -> Bool {
-  words = clue.words.map(word => letters_of(word))
-  (grid_answer(clue, grid) is some(in_grid) and is_spelled_out(in_grid.char_list(), words))
+  spells_out_answer(clue.words.map(word => letters_of(word)), clue, grid)
+}
+
+// Returns an entry whose answer this line spells out. Any sentence is likely to share a short word
+// with a full grid, so that only counts if the line also has the entry's number, or if a note puts
+// the word in capitals.
+pub fn given_away_by(line: HeadingLine, grid: Grid, clues: [Clue]) -> Label? {
+  numbers = Set.of(line.words.filter_map(word => word.to_int()))
+  if answer_among(line.words, grid, clues, label => numbers.has(label.number)) is some(label) {
+    return label
+  }
+
+  if not line.is_prose { return none }
+  runs_of_capitals(line.words).filter_map(run => answer_among(run, grid, clues, _ => true)).first()
+}
+
+// Looks in the text for the answer to each wanted entry, alone and as a part of a linked answer.
+fn answer_among(text: [Text], grid: Grid, clues: [Clue], is_wanted: fn(Label) -> Bool) -> Label? {
+  words = text.map(word => letters_of(word))
+  for clue in clues {
+    if clue.entries.any(label => is_wanted(label)) and spells_out_answer(words, clue, grid) {
+      return clue.label()
+    }
+  }
+
+  for label, _ in grid.numbering.entries {
+    if is_wanted(label) and spells_out_entries(words, [label], grid) { return label }
+  }
+
+  none
+}
+
+// A run needs two letters to be an answer, which leaves out "A" and "I".
+fn runs_of_capitals(words: [Text]) -> List<List<Text>> {
+  words
+    .split_where(word => unicode.upper(word) != word or unicode.lower(word) == word)
+    .filter(run => run.sum(word => word.char_count()) >= 2)
+    .map(run => copy run)
+}
+
+fn spells_out_answer(words: [List<Char>], clue: Clue, grid: Grid) -> Bool {
+  spells_out_entries(words, clue.entries, grid)
     or (clue.answer is some(written) and is_spelled_out(letters_of(written), words))
+}
+
+fn spells_out_entries(words: [List<Char>], entries: [Label], grid: Grid) -> Bool {
+  grid_answer(entries, grid) is some(in_grid) and is_spelled_out(in_grid.char_list(), words)
 }
 
 fn is_spelled_out(answer: [Char], words: [List<Char>]) -> Bool {
@@ -45,9 +91,9 @@ fn is_spelled_out(answer: [Char], words: [List<Char>]) -> Bool {
 }
 
 // Returns none if an entry or a letter is missing, which has its own correction.
-fn grid_answer(clue: Clue, grid: Grid) -> Text? {
-  if not clue.entries.all(label => grid.numbering.entries.has(label)) { return none }
-  answer = clue.entries.map(label => grid.word(label)).join("")
+fn grid_answer(entries: [Label], grid: Grid) -> Text? {
+  if not entries.all(label => grid.numbering.entries.has(label)) { return none }
+  answer = entries.map(label => grid.word(label)).join("")
   if answer.char_list().has(unfilled) { none } else { answer }
 }
 

@@ -5,11 +5,14 @@ import ./numbering { Label }
 
 pub type Correction =
   | in_grid(GridFault)
+  | in_heading(line: Int, fault: HeadingFault)
   | unreadable(line: Int, reason: Unreadable)
   | in_clue(line: Int, label: Label, fault: ClueFault)
   | no_clue(label: Label, word: Text, start: Position)
 
 pub type GridFault = no_entries | unfilled_square(Position) | lone_square(Position)
+
+pub type HeadingFault = dangling_reference(Label) | gives_away_answer(Label)
 
 pub type ClueFault =
   | no_such_entry(Label)
@@ -36,7 +39,7 @@ pub fn corrections_page(corrections: [Correction]) -> Text {
 pub fn Correction.sort_key(self) -> (Int, Int) {
   match self {
     :in_grid(_) => (0, 0)
-    :unreadable(line, _) | :in_clue(line, _, _) => (1, line)
+    :in_heading(line, _) | :unreadable(line, _) | :in_clue(line, _, _) => (1, line)
     :no_clue(_, _, _) => (2, 0)
   }
 }
@@ -46,6 +49,10 @@ fn Correction.message(self) -> Text {
     :in_grid(:no_entries) => "grid: there are no entries"
     :in_grid(:unfilled_square(at)) => "grid: {place(at)} has no letter"
     :in_grid(:lone_square(at)) => "grid: {place(at)} isn't part of any entry"
+    :in_heading(line, :dangling_reference(label)) =>
+      "line {line}: the note refers to {label}, which isn't in the grid"
+    :in_heading(line, :gives_away_answer(label)) =>
+      "line {line}: this spells out the answer to {label}, so the blank puzzle withholds it"
     :unreadable(line, :no_number) =>
       "line {line}: expected a clue that begins with its number, as in \"1 \" or \"1,5 \""
     :unreadable(line, :number_too_large) =>

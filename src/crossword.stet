@@ -4,11 +4,14 @@ import unicode
 import ./clue { Clue, Unreadable, read_clue }
 import ./layout { Direction }
 import ./grid { Grid, Line, read_grid }
+import ./heading { HeadingLine, read_heading_line }
+import ./lengths { NumberTooLarge }
+import ./numbering { Numbering }
 
 pub data UnreadableLine { line: Int, reason: Unreadable }
 
 pub data Crossword {
-  heading: List<Text>,
+  heading: List<HeadingLine>,
   grid: Grid,
   clues: List<Clue>,
   unreadable: List<UnreadableLine>,
@@ -21,16 +24,11 @@ pub table Section | name_line: Str {
   down            | "Down:"
 }
 
-table HeadingField | key: Str | printed_prefix: Str {
-  title            | "Title"  | ""
-  setter           | "Setter" | "Set by "
-  note             | "Note"   | ""
-}
-
 pub type FileError =
   | missing_section(Section)
   | repeated_section(line: Int, section: Section)
   | unknown_heading(line: Int)
+  | number_too_large(line: Int)
 
 pub FileError is Shown {
   fn text(self) -> Text {
@@ -38,6 +36,7 @@ pub FileError is Shown {
       :missing_section(section) => "there's no line that says \"{section.name_line}\""
       :repeated_section(line, section) => "line {line}: this is a second \"{section.name_line}\""
       :unknown_heading(line) => "line {line}: expected Title:, Setter:, Note: or Grid:"
+      :number_too_large(line) => "line {line}: this note has a number that's too large to read"
     }
   }
 }
@@ -64,13 +63,9 @@ pub fn read_crossword(contents: Str) -> Crossword {
     if not sections.has(section) { fail FileError.missing_section(section) }
   }
 
-  var crossword = Crossword {
-    heading: heading_lines.map(line => read_heading(line)),
-    grid: read_grid(sections[:grid]),
-    clues: [],
-    unreadable: [],
-  }
-
+  grid = read_grid(sections[:grid])
+  heading = heading_lines.map(line => read_heading(line, grid.numbering))
+  var crossword = Crossword { heading, grid, clues: [], unreadable: [] }
   crossword.add_clues(sections[:across], :across)
   crossword.add_clues(sections[:down], :down)
   crossword
@@ -93,9 +88,10 @@ fn tidied(line: Str) -> Text {
 
 // The heading is printed on the blank puzzle, so a line with no known key is refused. It might be a
 // row of the grid.
-fn read_heading(line: Line) -> Text {
-  (key, some(value)) = line.text.cut(':') else fail FileError.unknown_heading(line.number)
-  field = HeadingField.all.first_where(field => key.equals_no_case_ascii(field.key))
-    else fail FileError.unknown_heading(line.number)
-  "{field.printed_prefix}{value.trim()}"
+fn read_heading(line: Line, numbering: Numbering) -> HeadingLine {
+  found = read_heading_line(line.number, line.text, numbering) catch NumberTooLarge(_) {
+    fail FileError.number_too_large(line.number)
+  }
+
+  found else fail FileError.unknown_heading(line.number)
 }

@@ -157,6 +157,24 @@ test "one slip gives one correction, for the right entry" (sample: Sample, pick:
   expect correction.contains("{word.name(words)}: ")
 }
 
+test "a note that gives any entry away is caught, whether or not it has a clue" (
+  sample: Sample,
+  pick: u8,
+  has_clues: Bool,
+  is_numbered: Bool,
+) {
+  words = sample.words()
+  if words.is_empty() { return }
+  word = words[Int(pick) % words.size]
+  letters = letters_at(word.squares)
+  note = if is_numbered { "{word.name(words)}: {letters.lower_ascii()}" } else { "Try {letters}" }
+  file = sample.file(if has_clues { sound_clues(words) } else { words.map(_ => "") })
+  expect clue_corrections("Note: {note}\n{file}")[0]
+    == "line 1: this spells out the answer to {word.name(words)}, so the blank puzzle withholds it"
+  expect blank_page(read_crossword("Note: {note}\n{file}"))
+    == "[withheld]\n\n{blank_page(read_crossword(file))}"
+}
+
 const blocked: Str = embed "../examples/blocked.txt"
 
 const fragments = [

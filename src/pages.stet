@@ -1,11 +1,14 @@
 // The pages that go to print.
-import ./answers { gives_away_answer }
+import ./answers { given_away_by, gives_away_answer }
 import ./clue { Clue, Printed }
 import ./crossword { Crossword }
 import ./drawing { draw }
 import ./grid { Grid }
+import ./heading { HeadingLine }
 import ./layout { Direction }
 import ./numbering { Numbering }
+
+const withheld: Str = "[withheld]"
 
 // All that the blank puzzle is made from. It has neither the grid's letters nor the answers.
 data Puzzle { heading: List<Text>, numbering: Numbering, clues: List<(Direction, Printed)> }
@@ -14,7 +17,7 @@ pub fn blank_page(crossword: Crossword) -> Text { puzzle_of(crossword).page() }
 
 fn puzzle_of(crossword: Crossword) -> Puzzle {
   Puzzle {
-    heading: crossword.heading,
+    heading: crossword.heading.map(line => safe_heading(line, crossword)),
     numbering: crossword.grid.numbering,
     clues: crossword.clues.map(
       clue => (clue.label().direction, safe_to_print(clue, crossword.grid))
@@ -22,27 +25,45 @@ fn puzzle_of(crossword: Crossword) -> Puzzle {
   }
 }
 
+fn safe_heading(line: HeadingLine, crossword: Crossword) -> Text {
+  if given_away_by(line, crossword.grid, crossword.clues) is none { line.printed } else { withheld }
+}
+
 fn safe_to_print(clue: Clue, grid: Grid) -> Printed {
   if not gives_away_answer(clue, grid) { return clue.printed }
 
   // The answer may be in the length's note.
   length = if clue.length?.has_note == true { "" } else { clue.printed.length[..] }
-  Printed { numbers: clue.printed.numbers, wording: " [withheld]", length }
+  Printed { numbers: clue.printed.numbers, wording: " {withheld}", length }
 }
 
-// Whatever the letters and the answers are, the blank puzzle is the same, as long as the same clues
-// are withheld.
+// Whatever the letters and the answers are, the blank puzzle is the same, as long as the same lines
+// are withheld. What a withheld line says makes no difference either.
 pub proof fn blank_page_ignores_the_solution(a: Crossword, b: Crossword) {
-  require a.heading == b.heading and identical(a.grid.numbering, b.grid.numbering)
-  require a.clues.size == b.clues.size
+  require identical(a.grid.numbering, b.grid.numbering)
+  require a.heading.size == b.heading.size and a.clues.size == b.clues.size
+  require every at in 0..a.heading.size {
+    is_withheld = given_away_by(a.heading[at], a.grid, a.clues) is not none
+    is_withheld == (given_away_by(b.heading[at], b.grid, b.clues) is not none)
+      and (is_withheld or a.heading[at].printed == b.heading[at].printed)
+  }
+
   require every at in 0..a.clues.size {
-    a.clues[at].label() == b.clues[at].label()
-      and a.clues[at].printed == b.clues[at].printed
-      and a.clues[at].length == b.clues[at].length
-      and gives_away_answer(a.clues[at], a.grid) == gives_away_answer(b.clues[at], b.grid)
+    is_withheld = gives_away_answer(a.clues[at], a.grid)
+    is_withheld == gives_away_answer(b.clues[at], b.grid)
+      and looks_the_same(a.clues[at], b.clues[at], is_withheld)
   }
 
   claim if blank_page(a) returns one and blank_page(b) returns other { one == other }
+}
+
+spec fn looks_the_same(a: Clue, b: Clue, is_withheld: Bool) -> Bool {
+  if a.label() != b.label() { return false }
+  if not is_withheld { return a.printed == b.printed }
+  has_note = a.length?.has_note == true
+  a.printed.numbers == b.printed.numbers
+    and has_note == (b.length?.has_note == true)
+    and (has_note or a.printed.length == b.printed.length)
 }
 
 fn Puzzle.page(self) -> Text {
@@ -64,7 +85,8 @@ pub fn solution_page(crossword: Crossword) -> Text {
     titled_list(direction, labels.map(label => "{label.number} {grid.word(label)}"))
   })
 
-  page(crossword.heading + ["Solution"], draw(grid.numbering, grid.letters), lists)
+  heading = crossword.heading.map(line => line.printed) + ["Solution"]
+  page(heading, draw(grid.numbering, grid.letters), lists)
 }
 
 fn page(heading: [Text], picture: Str, lists: [Text]) -> Text {

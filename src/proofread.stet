@@ -1,9 +1,10 @@
 // Checks the clues against the grid.
-import ./answers { answer_fault, gives_away_answer }
+import ./answers { answer_fault, given_away_by, gives_away_answer }
 import ./clue { Clue }
 import ./corrections { ClueFault, Correction, GridFault }
 import ./crossword { Crossword }
 import ./grid { Grid, unfilled }
+import ./heading { HeadingLine }
 import ./layout { Direction }
 import ./numbering { Entry, Label }
 
@@ -24,9 +25,14 @@ pub fn proofread(crossword: Crossword) -> List<Correction> {
     every clue in crossword.clues { leads_to_a_clue(clue, crossword.clues) }
   }
 
+  claim if result.is_empty() {
+    every line in crossword.heading { is_in_grid(line.references, entries) }
+  }
+
   grid = crossword.grid
   clues = crossword.clues
   var corrections = grid_faults(grid).map(fault => Correction.in_grid(fault))
+  corrections += crossword.heading.flat_map(line => faults_in_heading(line, grid, clues))
   corrections += crossword.unreadable.map(bad => Correction.unreadable(bad.line, bad.reason))
   corrections += misplaced_clues(clues)
   corrections += faulty_clues(grid, clues)
@@ -84,6 +90,17 @@ fn grid_faults(grid: Grid) -> List<GridFault> {
   }
 
   faults
+}
+
+fn faults_in_heading(line: HeadingLine, grid: Grid, clues: [Clue]) -> List<Correction> {
+  var corrections = line.references
+    .filter(label => not grid.numbering.entries.has(label))
+    .map(label => Correction.in_heading(line.line, :dangling_reference(label)))
+  if given_away_by(line, grid, clues) is some(label) {
+    corrections.push(:in_heading(line.line, :gives_away_answer(label)))
+  }
+
+  corrections
 }
 
 fn missing_clues(grid: Grid, clues: [Clue]) -> List<Correction> {

@@ -1,0 +1,35 @@
+// Reads the Title:, Setter: and Note: lines, which are printed above the grid.
+import ./mentions { references_in }
+import ./numbering { Label, Numbering }
+import ./tokens { printed, tokenize }
+
+// A title may play with numbers and capitals, as in "2 DOWN, 1 TO GO", but a note means what it
+// says.
+table Field | key: Str | printed_prefix: Str | is_prose: Bool {
+  title     | "Title"  | ""                  | false
+  setter    | "Setter" | "Set by "           | false
+  note      | "Note"   | ""                  | true
+}
+
+pub data HeadingLine {
+  line: Int,
+  printed: Text,
+  is_prose: Bool,
+  words: List<Text>,  // Its words and numbers, without anything that follows a backslash.
+  references: List<Label>,
+}
+
+// Returns none if the line has no known key.
+pub fn read_heading_line(line: Int, text: Str, numbering: Numbering) -> HeadingLine? {
+  (key, some(value)) = text.cut(':') else return none
+  field = try Field.all.first_where(field => key.equals_no_case_ascii(field.key))
+  tokens = tokenize(value.trim())
+  references = if field.is_prose { references_in(tokens) } else { List() }
+  HeadingLine {
+    line,
+    printed: "{field.printed_prefix}{printed(tokens)}",
+    is_prose: field.is_prose,
+    words: tokens.filter(token => token.kind is :word | :number).map(token => token.text),
+    references: references.map(mention => mention.resolve(:across, numbering)),
+  }
+}

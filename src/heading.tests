@@ -1,0 +1,56 @@
+import ./corrections { corrections_page }
+import ./crossword { read_crossword }
+import ./pages { blank_page, solution_page }
+import ./proofread { proofread }
+
+// 1 across and 2 down are linked as NIGHT GUARD, 4 across is TRADE and 3 down is TREAD.
+const blocked: Str = embed "../examples/blocked.txt"
+
+fn corrections_to(heading: Str) -> Text {
+  corrections_page(proofread(read_crossword("{heading}\n{blocked}")))
+}
+
+fn top_of_blank(heading: Str) -> Text {
+  blank_page(read_crossword("{heading}\n{blocked}")).lines()[0]
+}
+
+test "a heading that gives an answer away is reported and withheld" {
+  (heading, entry) = each(
+    ("Note: 4 across is TRADE", "4 across"),
+    ("Note: 4A is 'trade'", "4 across"),
+    ("Title: 4 = Trade", "4 across"),
+    ("Setter: Trade, of 4 down", "4 across"),
+    ("Note: The last column is T-R-E-A-D", "3 down"),
+    ("Note: 1 starts with night", "1 across"),
+    ("Note: 2 ends nightguard", "1 across"),
+    ("Note: Theme: NIGHTGUARD", "1 across"),
+  )
+  expect corrections_to(heading)
+    == "line 1: this spells out the answer to {entry}, so the blank puzzle withholds it\n1 correction.\n"
+  expect top_of_blank(heading) == "[withheld]"
+}
+
+test "a heading may share a word with the grid" {
+  (heading, printed) = each(
+    ("Title: NIGHT TRADE", "NIGHT TRADE"),
+    ("Title: No. 20270108000000000000000", "No. 20270108000000000000000"),
+    ("Title: 9 Down, 1 to Go", "9 Down, 1 to Go"),
+    ("Setter: TREAD", "Set by TREAD"),
+    (
+      "Note: A trade puzzle for the BBC, with 3 down unchecked",
+      "A trade puzzle for the BBC, with 3 down unchecked",
+    ),
+    (`Note: Sponsored by \TRADE`, "Sponsored by TRADE"),
+  )
+  expect corrections_to(heading) == "No corrections.\n"
+  expect top_of_blank(heading) == printed
+}
+
+test "the solution prints a withheld heading" {
+  expect solution_page(read_crossword("Note: 4 is TRADE\n{blocked}")).starts_with("4 is TRADE\n")
+}
+
+test "a note's references are in the grid" {
+  expect corrections_to("Note: 1, 2 and 4 across are themed")
+    == "line 1: the note refers to 2 across, which isn't in the grid\n1 correction.\n"
+}

@@ -30,6 +30,18 @@ pub fn gives_away_answer(clue: Clue, grid: Grid) -> Bool {
   spells_out_answer(clue.words.map(word => letters_of(word)), clue, grid)
 }
 
+// Returns an entry that the clue refers to, and whose answer it has in capitals. In small letters,
+// that would be the "Down" of "With 5-Down" whenever the answer is DOWN.
+pub fn given_away_reference(clue: Clue, grid: Grid) -> Label? {
+  if clue.references.is_empty() { return none }
+  runs = runs_of_capitals(clue.words).map(run => run.map(word => letters_of(word)))
+  clue.references.filter(label => runs.any(run => spells_out_entries(run, [label], grid))).first()
+}
+
+pub fn is_withheld(clue: Clue, grid: Grid) -> Bool {
+  gives_away_answer(clue, grid) or given_away_reference(clue, grid) is not none
+}
+
 // Returns an entry whose answer this line spells out. Any sentence is likely to share a short word
 // with a full grid, so that only counts if the line also has the entry's number, or if a note puts
 // the word in capitals.

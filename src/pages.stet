@@ -1,5 +1,5 @@
 // The pages that go to print.
-import ./answers { given_away_by, gives_away_answer }
+import ./answers { given_away_by, is_withheld }
 import ./clue { Clue, Printed }
 import ./crossword { Crossword }
 import ./drawing { draw }
@@ -30,7 +30,7 @@ fn safe_heading(line: HeadingLine, crossword: Crossword) -> Text {
 }
 
 fn safe_to_print(clue: Clue, grid: Grid) -> Printed {
-  if not gives_away_answer(clue, grid) { return clue.printed }
+  if not is_withheld(clue, grid) { return clue.printed }
 
   // The answer may be in the length's note.
   length = if clue.length?.has_note == true { "" } else { clue.printed.length[..] }
@@ -43,23 +43,23 @@ pub proof fn blank_page_ignores_the_solution(a: Crossword, b: Crossword) {
   require identical(a.grid.numbering, b.grid.numbering)
   require a.heading.size == b.heading.size and a.clues.size == b.clues.size
   require every at in 0..a.heading.size {
-    is_withheld = given_away_by(a.heading[at], a.grid, a.clues) is not none
-    is_withheld == (given_away_by(b.heading[at], b.grid, b.clues) is not none)
-      and (is_withheld or a.heading[at].printed == b.heading[at].printed)
+    is_hidden = given_away_by(a.heading[at], a.grid, a.clues) is not none
+    is_hidden == (given_away_by(b.heading[at], b.grid, b.clues) is not none)
+      and (is_hidden or a.heading[at].printed == b.heading[at].printed)
   }
 
   require every at in 0..a.clues.size {
-    is_withheld = gives_away_answer(a.clues[at], a.grid)
-    is_withheld == gives_away_answer(b.clues[at], b.grid)
-      and looks_the_same(a.clues[at], b.clues[at], is_withheld)
+    is_hidden = is_withheld(a.clues[at], a.grid)
+    is_hidden == is_withheld(b.clues[at], b.grid)
+      and looks_the_same(a.clues[at], b.clues[at], is_hidden)
   }
 
   claim if blank_page(a) returns one and blank_page(b) returns other { one == other }
 }
 
-spec fn looks_the_same(a: Clue, b: Clue, is_withheld: Bool) -> Bool {
+spec fn looks_the_same(a: Clue, b: Clue, is_hidden: Bool) -> Bool {
   if a.label() != b.label() { return false }
-  if not is_withheld { return a.printed == b.printed }
+  if not is_hidden { return a.printed == b.printed }
   has_note = a.length?.has_note == true
   a.printed.numbers == b.printed.numbers
     and has_note == (b.length?.has_note == true)

@@ -15,6 +15,7 @@ test "however an answer is written, it isn't in the blank puzzle" {
     "1 Pet (3) CAT (3)",
     "1 Pet (3, hyphenated CAT)",
     "1 See 2 (3, two words: C AT)",
+    "2 Like 1 across, a CAT",
     "1 CAT Pet",
     "1 Pet [cat]",
     "CAT",
@@ -75,4 +76,30 @@ test "a clue is printed as it was written, up to its answer" (
   if printed.trim().starts_with(",") { return }  // That would carry on the clue's numbers.
   expect first_clue_in(blank_of("QZ", "{numbers}{written}{length}{answer}"))
     == "{numbers}{printed}{length}".words().list().join(" ")
+}
+
+// With two letters and short words, the wording often comes close to the answer.
+type Word = List<Bool> where 1 <= it.size <= 3
+type Answer = List<Bool> where 2 <= it.size <= 5
+
+fn spelled(letters: [Bool]) -> Text {
+  letters.map(is_q => if is_q { "Q" } else { "Z" }).join("")
+}
+
+test "a clue is withheld just when whole words in a row make its answer" (
+  answer: Answer,
+  words: List<Word>,
+  separator: u8,
+) {
+  texts = words.map(word => spelled(word))
+  var is_given_away = false
+  for first in 0..texts.size {
+    for end in first..=texts.size {
+      if texts[first..end].join("") == spelled(answer) { is_given_away = true }
+    }
+  }
+
+  line = "1 Clue: {texts.join(pick([" ", "-", ", ", ". ", "\u{ad}"], separator)).lower_ascii()}."
+  expect first_clue_in(blank_of(spelled(answer), line))
+    == if is_given_away { "1 [withheld]" } else { line[..] }
 }

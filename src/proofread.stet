@@ -1,5 +1,5 @@
 // Checks the clues against the grid.
-import ./answers { answer_fault, given_away_by, gives_away_answer }
+import ./answers { answer_fault, given_away_by, given_away_reference, gives_away_answer }
 import ./clue { Clue }
 import ./corrections { ClueFault, Correction, GridFault }
 import ./crossword { Crossword }
@@ -175,6 +175,7 @@ fn faults_in(clue: Clue, grid: Grid) -> List<ClueFault> {
   if clue.see is none and clue.references.has(clue.label()) { faults.push(:self_reference) }
   if answer_fault(clue, grid) is some(fault) { faults.push(fault) }
   if gives_away_answer(clue, grid) { faults.push(:gives_away_answer) }
+  if given_away_reference(clue, grid) is some(label) { faults.push(:gives_away_reference(label)) }
   faults
 }
 

@@ -180,3 +180,12 @@ test "a clue doesn't spell out its own answer" {
   expect corrections_to("1 {each("Pet in scatter", "Music at home", "Row", `A \cat`)}\n3 Line")
     .is_empty()
 }
+
+test "a clue doesn't spell out, in capitals, an entry that it refers to" {
+  expect corrections_to("1 Pet in 3 across, a ROW\n3 Line") == [
+    "line 6, 1 across: the clue spells out the answer to 3 across, so the blank puzzle withholds it",
+  ]
+  expect corrections_to(
+    "1 {each("Pet in a ROW", "Pet in 1 down, a ROW", "Row of 3 across")}\n3 Line"
+  ).is_empty()
+}

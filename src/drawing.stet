@@ -1,66 +1,59 @@
 // Draws a grid with box-drawing characters. Bars and the frame are heavy lines.
 import unicode
-import ./layout { Direction, Layout, Position }
-import ./numbering { Numbering }
+import ./picture { Face, Picture }
 
 const min_square_width = 3
 
-// The blank puzzle and the solution are both drawn here, and differ only in `letters`.
-pub fn draw(numbering: Numbering, letters: Map<Position, Char>) -> Text {
-  var numbers = Map<Position, Text>()
-  for index, at in numbering.numbered { numbers[at] = "{index + 1}" }
-  width = max(min_square_width, "{numbering.numbered.size}".size)
+pub fn draw(picture: Picture) -> Text {
+  width = max(min_square_width, "{picture.last_number}".size)
+  rows = picture.rows
+  var text = ""
+  for row, faces in rows {
+    text += if row == 0 {
+      frame_edge(faces, true, width)
+    } else {
+      rule_between(rows[row - 1], faces, width)
+    }
 
-  layout = numbering.layout
-  var picture = ""
-  for row in 0..layout.rows.size {
-    picture += rule_above(layout, row, width)
-    picture += line_through(layout, row, width, at => (numbers.get(at) else "").pad_end(width))
-    picture += line_through(layout, row, width, at => {
-      unicode.center(if letters.get(at) is some(letter) { "{letter}" } else { "" }, width)
+    text += line_through(faces, width, face => {
+      (if face.number is some(number) { "{number}" } else { "" }).pad_end(width)
+    })
+
+    text += line_through(faces, width, face => {
+      unicode.center(if face.letter is some(letter) { "{letter}" } else { "" }, width)
     })
   }
 
-  picture + rule_above(layout, layout.rows.size, width)
+  text + frame_edge(rows[rows.size - 1], false, width)
 }
 
 // One line of text through a row, in which `contents` fills each white square.
-fn line_through(layout: Layout, row: Int, width: Int, contents: fn(Position) -> Text) -> Text {
+fn line_through(faces: [Face], width: Int, contents: fn(Face) -> Text) -> Text {
   var line = ""
-  for column in 0..layout.rows[row].size {
-    at = Position { row, column }
-    line += if column == 0 or has_bar_before(layout, at, :across) { "┃" } else { "│" }
-    line += if layout.is_white(at) { contents(at) } else { "█".repeat(width) }
+  for column, face in faces {
+    line += if column == 0 or face.has_bar_left { "┃" } else { "│" }
+    line += if face.is_black { "█".repeat(width) } else { contents(face) }
   }
 
   line + "┃\n"
 }
 
-// The row after the last one gives the bottom of the frame.
-fn rule_above(layout: Layout, row: Int, width: Int) -> Text {
-  columns = layout.rows[0].size
-  if row == 0 or row == layout.rows.size {
-    is_top = row == 0
-    var edge = if is_top { "┏" } else { "┗" }
-    for column in 0..columns {
-      beside = Position { row: if is_top { 0 } else { row - 1 }, column }
-      if column > 0 {
-        edge += frame_joint(is_top, has_bar_before(layout, beside, :across))
-      }
-
-      edge += "━".repeat(width)
-    }
-
-    return edge + if is_top { "┓\n" } else { "┛\n" }
+fn frame_edge(beside: [Face], is_top: Bool, width: Int) -> Text {
+  var edge = if is_top { "┏" } else { "┗" }
+  for column, face in beside {
+    if column > 0 { edge += frame_joint(is_top, face.has_bar_left) }
+    edge += "━".repeat(width)
   }
 
+  edge + if is_top { "┓\n" } else { "┛\n" }
+}
+
+fn rule_between(above: [Face], below: [Face], width: Int) -> Text {
   var line = "", bar_left = false
-  for column in 0..columns {
-    at = Position { row, column }
-    bar_right = has_bar_before(layout, at, :down)
+  for column, face in below {
+    bar_right = face.has_bar_above
     line += if column > 0 {
-      bar_up = has_bar_before(layout, at.moved(:down, -1), :across)
-      crossing(bar_up, has_bar_before(layout, at, :across), bar_left, bar_right)
+      crossing(above[column].has_bar_left, face.has_bar_left, bar_left, bar_right)
     } else if bar_right {
       "┣"
     } else {
@@ -72,12 +65,6 @@ fn rule_above(layout: Layout, row: Int, width: Int) -> Text {
   }
 
   line + if bar_left { "┫\n" } else { "┨\n" }
-}
-
-// A bar is only drawn where it matters, which is between two white squares.
-fn has_bar_before(layout: Layout, at: Position, direction: Direction) -> Bool {
-  previous = at.moved(direction, -1)
-  layout.is_white(previous) and layout.is_white(at) and not layout.joins_next(previous, direction)
 }
 
 table frame_joint(is_top: Bool, is_bar: Bool) -> Str {

@@ -9,7 +9,9 @@ pub const unfilled: Char = '?'
 // A line of the input, numbered from 1.
 pub data Line { number: Int, text: Str }
 
-pub data Grid { numbering: Numbering, letters: Map<Position, Char> }
+pub type Grid { pub readonly numbering: Numbering, pub readonly letters: Map<Position, Char> }
+  // Every white square has a letter, which may be `unfilled`, and no other square has one.
+  claim every at: Position { @letters.has(at) == @numbering.layout.is_white(at) }
 
 pub type GridError =
   | no_rows
@@ -34,6 +36,11 @@ pub fn is_letter_or_digit(char: Char) -> Bool { unicode.is_letter(char) or char.
 pub fn read_grid(lines: [Line]) -> Grid {
   var rows = List<List<Square>>(), letters = Map<Position, Char>()
   for row, line in lines {
+    invariant rows.size == row
+    invariant every at: Position {
+      letters.has(at) == (0 <= at.row < rows.size and is_white_in(rows[at.row], at.column))
+    }
+
     squares = read_row(line, row, edit letters)
     if rows.first() is some(first) and squares.size != first.size {
       fail GridError.uneven_row(line.number, squares.size, first.size)
@@ -46,9 +53,25 @@ pub fn read_grid(lines: [Line]) -> Grid {
   Grid { numbering: Numbering(Layout { rows }), letters }
 }
 
+spec fn is_white_in(squares: [Square], column: Int) -> Bool {
+  0 <= column < squares.size and not squares[column].is_black
+}
+
 fn read_row(line: Line, row: Int, edit letters: Map<Position, Char>) -> List<Square> {
+  claim if succeeds {
+    every at: Position {
+      letters.has(at)
+        == ((old letters).has(at) or (at.row == row and is_white_in(result, at.column)))
+    }
+  }
+
   var squares = List<Square>(), follows_space = false
   for mark in line.text.chars {
+    invariant every at: Position {
+      letters.has(at)
+        == ((old letters).has(at) or (at.row == row and is_white_in(squares, at.column)))
+    }
+
     match mark {
       ' ' => {}
       '#' => squares.push(Square { is_black: true })

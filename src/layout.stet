@@ -61,7 +61,7 @@ spec fn Layout.is_open(self, start: Position, direction: Direction, step: Int) -
   }
 }
 
-spec fn Layout.square(self, row: Int, column: Int) -> Square? {
+pub spec fn Layout.square(self, row: Int, column: Int) -> Square? {
   if 0 <= row < @rows.size and 0 <= column < @rows[row].size { @rows[row][column] } else { none }
 }
 

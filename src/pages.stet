@@ -7,13 +7,18 @@ import ./grid { Grid }
 import ./heading { HeadingLine }
 import ./layout { Direction }
 import ./numbering { Numbering }
+import ./picture { blank_picture, solution_picture }
 
 const withheld: Str = "[withheld]"
 
 // All that the blank puzzle is made from. It has neither the grid's letters nor the answers.
 data Puzzle { heading: List<Text>, numbering: Numbering, clues: List<(Direction, Printed)> }
 
-pub fn blank_page(crossword: Crossword) -> Text { puzzle_of(crossword).page() }
+pub fn blank_page(crossword: Crossword) -> Text {
+  claim result.contains(draw(blank_picture(crossword.grid.numbering)))
+
+  puzzle_of(crossword).page()
+}
 
 fn puzzle_of(crossword: Crossword) -> Puzzle {
   Puzzle {
@@ -75,10 +80,12 @@ fn Puzzle.page(self) -> Text {
     }))
   })
 
-  page(@heading, draw(@numbering, Map()), lists)
+  page(@heading, draw(blank_picture(@numbering)), lists)
 }
 
 pub fn solution_page(crossword: Crossword) -> Text {
+  claim result.contains(draw(solution_picture(crossword.grid)))
+
   grid = crossword.grid
   lists = Direction.all.map(direction => {
     labels = grid.numbering.entries.keys().filter(label => label.direction == direction)
@@ -86,10 +93,12 @@ pub fn solution_page(crossword: Crossword) -> Text {
   })
 
   heading = crossword.heading.map(line => line.printed) + ["Solution"]
-  page(heading, draw(grid.numbering, grid.letters), lists)
+  page(heading, draw(solution_picture(grid)), lists)
 }
 
 fn page(heading: [Text], picture: Str, lists: [Text]) -> Text {
+  claim result.contains(picture)
+
   top = if heading.is_empty() { "" } else { heading.join("\n") + "\n\n" }
   "{top}{picture}\n{lists.join("\n")}"
 }

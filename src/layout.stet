@@ -49,7 +49,7 @@ pub spec fn Layout.is_entry(self, start: Position, direction: Direction, length:
 
 // Whether the square that's `step` squares on from `start`, and the one after it, are both white
 // and have no bar between them.
-spec fn Layout.is_open(self, start: Position, direction: Direction, step: Int) -> Bool {
+pub spec fn Layout.is_open(self, start: Position, direction: Direction, step: Int) -> Bool {
   if direction == :across {
     @square(start.row, start.column + step)
         is some(Square { is_black: false, has_bar_right: false, .. })

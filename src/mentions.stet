@@ -12,6 +12,15 @@ pub fn Mention.resolve(self, list: Direction, numbering: Numbering) -> Label {
   claim result.number == @number
   claim if @direction is some(stated) { result.direction == stated }
 
+  // A bare number is only missing from the grid if neither list has it.
+  claim if @direction is none {
+    every direction: Direction {
+      if numbering.entries.has(Label { number: @number, direction }) {
+        numbering.entries.has(result)
+      }
+    }
+  }
+
   if @direction is some(direction) { return Label { number: @number, direction } }
   own = Label { number: @number, direction: list }
   other = Label { number: @number, direction: if list == :across { :down } else { :across } }

@@ -6,9 +6,12 @@ import ./crossword { Crossword }
 import ./grid { Grid, unfilled }
 import ./heading { HeadingLine }
 import ./layout { Direction }
-import ./numbering { Entry, Label }
-
-type Entries = Map<Label, Entry>
+import ./numbering { Label }
+import ./rules {
+  Entries, fits, has_length_it_needs, has_right_length, is_answered, is_covered, is_in_grid,
+  is_listed, is_sound, is_sound_clue, is_sound_grid, is_sound_heading, is_well_placed,
+  leads_to_a_clue, states_all_lengths_or_none,
+}
 
 // A crossword passes if this returns nothing.
 pub fn proofread(crossword: Crossword) -> List<Correction> {
@@ -29,6 +32,9 @@ pub fn proofread(crossword: Crossword) -> List<Correction> {
     every line in crossword.heading { is_in_grid(line.references, entries) }
   }
 
+  // Nothing is refused for any reason but those in `is_sound`.
+  claim result.is_empty() == is_sound(crossword)
+
   grid = crossword.grid
   clues = crossword.clues
   var corrections = grid_faults(grid).map(fault => Correction.in_grid(fault))
@@ -42,41 +48,13 @@ pub fn proofread(crossword: Crossword) -> List<Correction> {
   corrections.sorted_by(correction => correction.sort_key())
 }
 
-spec fn is_covered(label: Label, clues: [Clue]) -> Bool {
-  any clue in clues { clue.entries.has(label) }
-}
-
-spec fn fits(clue: Clue, entries: Entries) -> Bool {
-  is_in_grid(clue.entries, entries)
-    and has_right_length(clue, entries)
-    and is_in_grid(clue.references, entries)
-}
-
-// The stated words add up to the squares of all of the clue's entries.
-spec fn has_right_length(clue: Clue, entries: Entries) -> Bool {
-  length = clue.length else return true
-  length.words.sum() == clue.entries.sum(label => entries.get(label)?.length else 0)
-}
-
-// A "See" line sends the solver to a real clue, which links this entry or names it in its wording.
-spec fn leads_to_a_clue(clue: Clue, clues: [Clue]) -> Bool {
-  target = clue.see else return true
-  any other in clues {
-    other.entries[0] == target
-      and other.see is none
-      and (other.entries.has(clue.entries[0]) or other.references.has(clue.entries[0]))
-  }
-}
-
-spec fn is_in_grid(labels: [Label], entries: Entries) -> Bool {
-  every label in labels { entries.has(label) }
-}
-
 fn correction_to(clue: Clue, fault: ClueFault) -> Correction {
   :in_clue(clue.line, clue.label(), fault)
 }
 
 fn grid_faults(grid: Grid) -> List<GridFault> {
+  claim result.is_empty() == is_sound_grid(grid)
+
   layout = grid.numbering.layout
   var faults = List<GridFault>()
   if grid.numbering.entries.is_empty() { faults.push(:no_entries) }
@@ -93,6 +71,8 @@ fn grid_faults(grid: Grid) -> List<GridFault> {
 }
 
 fn faults_in_heading(line: HeadingLine, grid: Grid, clues: [Clue]) -> List<Correction> {
+  claim result.is_empty() == is_sound_heading(line, grid, clues)
+
   var corrections = line.references
     .filter(label => not grid.numbering.entries.has(label))
     .map(label => Correction.in_heading(line.line, :dangling_reference(label)))
@@ -114,10 +94,20 @@ fn missing_clues(grid: Grid, clues: [Clue]) -> List<Correction> {
 
 // An entry is listed once, in order, and is part of one answer. A "See" line isn't an answer.
 fn misplaced_clues(clues: [Clue]) -> List<Correction> {
+  claim result.is_empty() == is_well_placed(clues)
+
   var corrections = List<Correction>()
   var listed_on = Map<Label, Int>()
   var answered_on = Map<Label, Int>()
   for index, clue in clues {
+    invariant corrections.is_empty() == is_well_placed(clues[..index])
+    invariant if corrections.is_empty() {
+      every label: Label {
+        listed_on.has(label) == is_listed(label, clues[..index])
+          and answered_on.has(label) == is_answered(label, clues[..index])
+      }
+    }
+
     label = clue.label()
     if index > 0 {
       previous = clues[index - 1].label()
@@ -133,12 +123,37 @@ fn misplaced_clues(clues: [Clue]) -> List<Correction> {
 
     listed_on[label] = clue.line
     if clue.see is not none { continue }
-    for part in clue.entries {
-      if answered_on.get(part) is some(other_line) {
-        corrections.push(correction_to(clue, :clued_twice(part, other_line)))
-      } else {
-        answered_on[part] = clue.line
-      }
+    corrections += record_answer(clue, edit answered_on)
+  }
+
+  corrections
+}
+
+// Returns a correction for each of the clue's entries that's already part of an answer.
+fn record_answer(clue: Clue, edit answered_on: Map<Label, Int>) -> List<Correction> {
+  spec parts = clue.entries
+  claim every label: Label {
+    answered_on.has(label) == ((old answered_on).has(label) or parts.has(label))
+  }
+
+  claim result.is_empty() == every at in 0..parts.size {
+    not parts[..at].has(parts[at]) and not (old answered_on).has(parts[at])
+  }
+
+  var corrections = List<Correction>()
+  for index, part in clue.entries {
+    invariant every label: Label {
+      answered_on.has(label) == ((old answered_on).has(label) or parts[..index].has(label))
+    }
+
+    invariant corrections.is_empty() == every at in 0..index {
+      not parts[..at].has(parts[at]) and not (old answered_on).has(parts[at])
+    }
+
+    if answered_on.get(part) is some(other_line) {
+      corrections.push(correction_to(clue, :clued_twice(part, other_line)))
+    } else {
+      answered_on[part] = clue.line
     }
   }
 
@@ -146,9 +161,7 @@ fn misplaced_clues(clues: [Clue]) -> List<Correction> {
 }
 
 fn faulty_clues(grid: Grid, clues: [Clue]) -> List<Correction> {
-  claim if result.is_empty() {
-    every clue in clues { fits(clue, grid.numbering.entries) }
-  }
+  claim result.is_empty() == every clue in clues { is_sound_clue(clue, grid) }
 
   var corrections = List<Correction>()
   for clue in clues {
@@ -159,7 +172,7 @@ fn faulty_clues(grid: Grid, clues: [Clue]) -> List<Correction> {
 }
 
 fn faults_in(clue: Clue, grid: Grid) -> List<ClueFault> {
-  claim if result.is_empty() { fits(clue, grid.numbering.entries) }
+  claim result.is_empty() == is_sound_clue(clue, grid)
 
   entries = grid.numbering.entries
   var faults = clue.entries
@@ -191,6 +204,8 @@ fn length_fault(clue: Clue, entries: Entries) -> ClueFault? {
 
 // A puzzle may state no lengths at all, as American ones do.
 fn missing_lengths(clues: [Clue]) -> List<Correction> {
+  claim result.is_empty() == states_all_lengths_or_none(clues)
+
   if clues.all(clue => clue.length is none) { return [] }
   clues.filter_map(clue => {
     if clue.length is none and clue.see is none { correction_to(clue, :no_length) } else { none }
@@ -202,11 +217,21 @@ fn faulty_see_lines(clues: [Clue]) -> List<Correction> {
     every clue in clues { leads_to_a_clue(clue, clues) }
   }
 
+  claim if is_well_placed(clues) {
+    result.is_empty() == every clue in clues {
+      leads_to_a_clue(clue, clues) and has_length_it_needs(clue, clues)
+    }
+  }
+
   // An entry that's listed twice is reported elsewhere, so either clue will do.
   var positions = Map<Label, Int>()
   for index, clue in clues {
     invariant every label, at in positions {
       0 <= at < clues.size and clues[at].entries[0] == label and clues[at].see is none
+    }
+
+    invariant every done in clues[..index] {
+      done.see is not none or positions.has(done.entries[0])
     }
 
     if clue.see is none { positions[clue.label()] = index }
@@ -216,6 +241,12 @@ fn faulty_see_lines(clues: [Clue]) -> List<Correction> {
   for index, clue in clues {
     invariant if corrections.is_empty() {
       every done in clues[..index] { leads_to_a_clue(done, clues) }
+    }
+
+    invariant if is_well_placed(clues) {
+      corrections.is_empty() == every done in clues[..index] {
+        leads_to_a_clue(done, clues) and has_length_it_needs(done, clues)
+      }
     }
 
     target = clue.see else continue

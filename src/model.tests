@@ -1,6 +1,7 @@
 // Compares the whole path from a file to its pages with a plain model, on generated crosswords.
 import ./corrections { corrections_page }
 import ./crossword { read_crossword }
+import ./helpers { pick }
 import ./pages { blank_page, solution_page }
 import ./proofread { proofread }
 
@@ -135,12 +136,109 @@ test "any two entries can be linked, but only with their total length" (
   )
 }
 
+// Ways to refer to an entry, with # for its number, @ for its direction and ^ for the initial.
+const reference_forms = ["# @", "#-@", "#^", "(see # @)", "*#–@'s", "anti-# @"]
+
+fn reference(number: Int, is_across: Bool, form: u8) -> Text {
+  direction = if is_across { "across" } else { "down" }
+  pick(reference_forms, form)
+    .replace("#", "{number}")
+    .replace("@", direction)
+    .replace("^", direction[..1])
+}
+
+// How one clue of a sound puzzle is written. Each `u8` picks an entry or a form.
+data Style {
+  references: List<(u8, u8)>,
+  links_next: Bool,
+  see_line: u8,
+  length: u8,
+  has_answer: Bool,
+}
+
+test "a sound puzzle passes, with links and references between its entries" (
+  sample: Sample,
+  styles: [Style; 6],
+  states_lengths: Bool,
+) {
+  words = sample.words()
+  var clues = List<Text>()
+  while clues.size < words.size {
+    at = clues.size
+    style = styles[at % styles.size]
+    parts = words[at..].first_items(if style.links_next { 2 } else { 1 })
+    others = words[..at] + words[at + 1..]
+    number = parts[0].number(words)
+
+    var clue = "{number}"
+    for part in parts[1..] { clue.add(",{part.name(words)}") }
+    clue.add(" Wording")
+    for (choice, form) in style.references {
+      if others.is_empty() { break }
+      other = others[Int(choice) % others.size]
+      clue.add(" like {reference(other.number(words), other.is_across, form)}")
+    }
+
+    total = parts.sum(part => part.squares.size)
+    lengths = [" ({total})", " (1,{total - 1})", " ({total - 1}-1)", " ({total}, two words)"]
+    if states_lengths { clue.add(lengths[Int(style.length) % lengths.size]) }
+    if style.has_answer {
+      clue.add(" = {letters_at(parts.flat_map(part => part.squares))}")
+    }
+
+    clues.push(clue)
+
+    for part in parts[1..] {
+      see = "{part.number(words)} See {parts[0].name(words)}"
+      clues.push(pick(["", see, "{see}, {part.name(words)}"], style.see_line))
+    }
+  }
+
+  expect clue_corrections(sample.file(clues)) == []
+}
+
+type Place = in_wording | in_length | in_see_line | in_note
+type SmallNumber = Int where 1 <= it <= 12
+
+test "wherever a reference is printed, it passes just when its entry exists" (
+  sample: Sample,
+  number: SmallNumber,
+  is_across: Bool,
+  form: u8,
+  place: Place,
+) {
+  words = sample.words()
+  [first, second, ..] = words else return
+  name = "{number} {if is_across { "across" } else { "down" }}"
+  if name == first.name(words) { return }  // A clue may not refer to itself.
+
+  // The first two entries are linked, and the reference goes in just one of the four places.
+  mention = reference(number, is_across, form)
+  var clues = sound_clues(words)
+  wording = if place == :in_wording { "Like {mention}" } else { "Wording" }
+  note = if place == :in_length {
+    ", two words, like {mention.trim_prefix("(").trim_suffix(")")}"
+  } else {
+    ""
+  }
+
+  total = first.squares.size + second.squares.size
+  clues[0] = "{first.number(words)},{second.name(words)} {wording} ({total}{note})"
+  clues[1] = "{second.number(words)} See {first.name(words)}"
+  if place == :in_see_line { clues[1].add(", {name}") }
+  heading = if place == :in_note { "Note: Start with {mention}\n" } else { "" }
+
+  corrections = clue_corrections(heading + sample.file(clues))
+  expect corrections.size == if words.any(word => word.name(words) == name) { 0 } else { 1 }
+  expect corrections.all(line => line.ends_with(" refers to {name}, which isn't in the grid"))
+}
+
 type Slip = left_out | wrong_length | wrong_answer | wrong_reference
 
-test "one slip gives one correction, for the right entry" (sample: Sample, pick: u8, slip: Slip) {
+test "one slip gives one correction, for the right entry" (sample: Sample, choice: u8, slip: Slip) {
   words = sample.words()
   if words.is_empty() { return }
-  at = Int(pick) % words.size
+  at = Int(choice) % words.size
   word = words[at]
   number = word.number(words)
   size = word.squares.size
@@ -159,13 +257,13 @@ test "one slip gives one correction, for the right entry" (sample: Sample, pick:
 
 test "a note that gives any entry away is caught, whether or not it has a clue" (
   sample: Sample,
-  pick: u8,
+  choice: u8,
   has_clues: Bool,
   is_numbered: Bool,
 ) {
   words = sample.words()
   if words.is_empty() { return }
-  word = words[Int(pick) % words.size]
+  word = words[Int(choice) % words.size]
   letters = letters_at(word.squares)
   note = if is_numbered { "{word.name(words)}: {letters.lower_ascii()}" } else { "Try {letters}" }
   file = sample.file(if has_clues { sound_clues(words) } else { words.map(_ => "") })

@@ -56,7 +56,9 @@ fn read_length(inside: [Token]) -> StatedLength? {
 // Returns the size if there's no note, and none if there are words that aren't about a length.
 fn start_of_note(inside: [Token]) -> Int? {
   first_word = inside.find_where(token => token.kind == :word) else return inside.size
-  if not inside.any(token => token.is_one_of(["words", "wds", "hyphenated"])) { return none }
+  if not inside.any(token => token.is_one_of(["words", "wds", "hyphenated", "letters"])) {
+    return none
+  }
 
   // The 2 of "2 words" belongs to the note.
   if inside[first_word].is_one_of(["words", "wds"]) and first_word > 0 {

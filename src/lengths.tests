@@ -1,4 +1,5 @@
 import ./tokens { tokenize }
+import ./helpers { pick }
 
 fn length_of(text: Str) -> StatedLength? { last_length_in(tokenize(text))?.length }
 
@@ -7,8 +8,9 @@ test "the usual ways to state a length" {
   expect length_of(each("(3,4)", "(3, 4)", "(3-4)", "(3–4)", "(3 4)", "(3.4.)"))
     == StatedLength { words: [3, 4] }
   expect length_of("(3,1'5)") == StatedLength { words: [3, 6] }
-  expect length_of(each("(7, two words)", "(7, 2 words)", "(7; 2 wds.)", "(7, hyphenated)"))
-    == StatedLength { words: [7], has_note: true }
+  expect length_of(
+    each("(7, two words)", "(7, 2 words)", "(7; 2 wds.)", "(7, hyphenated)", "(7 letters)")
+  ) == StatedLength { words: [7], has_note: true }
 }
 
 test "the last length counts" {
@@ -25,4 +27,16 @@ test "a number that's too large is refused" {
   expect length_of(
     each("(4294967296)", "(99999999999999999999)", "(4294967295'1)")
   ) fails NumberTooLarge {}
+}
+
+type WordSize = u32 where 1 <= it < 1500
+type WordSizes = List<WordSize> where it.size > 0
+
+test "any length is read back, whatever is around it" (sizes: WordSizes, picks: (u8, u8, u8)) {
+  before = pick(["Pet ", "Pet", "Catch (22) ", "Pet (", "Pet) ", "Film (1965) "], picks.0)
+  separator = pick([",", ", ", "-", "–", " ", ".", "; "], picks.1)
+  after = pick(["", "*", ".", " (anag.)", " (1965)", " CAT", ")"], picks.2)
+  written = sizes.map(size => "{size}").join(separator)
+  expect length_of("{before}({written}){after}")
+    == StatedLength { words: sizes.map(size => u32(size)) }
 }

@@ -64,6 +64,11 @@ test "a stated length matches its entry" {
   ]
 }
 
+test "a length that's given in letters is checked" {
+  expect corrections_to("1 Pet (4 letters)", "", "CAT")
+    == ["line 4, 1 across: the clue says 4 letters, but the grid has 3"]
+}
+
 test "a linked answer matches its total length, wherever its words break" {
   length = each("(3,3)", "(6)", "(2,4)", "(6, two words)")
   expect corrections_to("1,3 Phrase {length}\n3 See 1", down_with_lengths).is_empty()

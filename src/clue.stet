@@ -136,6 +136,14 @@ fn clue_before_answer(
   list: Direction,
   numbering: Numbering,
 ) -> Clue {
+  require 0 < split.head.size <= split.wording_end <= tokens.size
+  claim if succeeds { result.printed.line() == printed(tokens) }
+  claim if succeeds {
+    keeps_references(result, tokens[split.head.size..split.wording_end])
+      and keeps_references(result, tokens[split.wording_end..])
+      and (result.see is none or keeps_numbers(result, tokens[split.head.size..split.wording_end]))
+  }
+
   head = split.head
   var entries: List<Label> = [head.first]
   for part in head.later_parts { entries.push(part.resolve(list, numbering)) }

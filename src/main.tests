@@ -114,6 +114,22 @@ test "input that can't be read prints nothing but the reason" with scenarios {
     expect run_command("solution -") == refusal("there's no line that says \"Grid:\"")
     expect run_command("solution -", input: "Grid:\nAB\nA\nAcross:\nDown:")
       == refusal("line 3: this row has 1 square, but the first has 2")
+
+    (file, reason) = each(
+      ("Grid:", "the grid has no rows"),
+      ("Grid:\nA.", "line 2: a grid holds letters, digits, ?, #, | and _, but not '.'"),
+      (
+        "Grid:\n|A",
+        "line 2: this | doesn't belong to a square. Write it once, straight after the square",
+      ),
+      ("Grid:\nGrid:", "line 2: this is a second \"Grid:\""),
+      ("AB\nGrid:\nAB", "line 1: expected Title:, Setter:, Note: or Grid:"),
+      (
+        "Note: 4294967296 down\nGrid:\nAB",
+        "line 1: this note has a number that's too large to read",
+      ),
+    )
+    expect run_command("blank -", input: "{file}\nAcross:\nDown:") == refusal(reason)
   })
 }
 
@@ -198,5 +214,27 @@ test "the corrections to a barred puzzle" with scenarios {
   with_tool(() => {
     expect run_command("check -", input: barred_draft)
       == CommandResult { exit_code: 1, stdout: expected }
+  })
+}
+
+test "a note's leak and a missing entry stop the puzzle, and the leak isn't saved" with scenarios {
+  faulty = "Note: 4 across is TRADE\n" + blocked
+    .replace("Buy and sell", "Friend of 12A")
+    .replace("See 1 across", "See 1 across, 99 down")
+  expected = """
+    line 1: this spells out the answer to 4 across, so the blank puzzle withholds it
+    line 14, 4 across: the clue refers to 12 across, which isn't in the grid
+    line 19, 2 down: the clue refers to 99 down, which isn't in the grid
+    3 corrections.
+
+    """
+
+  with_tool(() => {
+    expect run_command("save - --out pages", input: faulty).exit_code == 1
+    expect read_file("pages/corrections.txt") == expected
+    expect read_file("pages/blank.txt")
+      == "[withheld]\n" + blocked_blank
+        .replace("Buy and sell", "Friend of 12A")
+        .replace("See 1 across", "See 1 across, 99 down")
   })
 }

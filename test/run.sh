@@ -55,3 +55,8 @@ fi
 sed 's/(2,2)/(2,3)/' large.txt > faulty.txt
 expect_exit 1 "$PROGRAM" check faulty.txt
 expect_line out '62,500 corrections.'
+
+# A note in capitals is compared with all 250,000 entries.
+{ echo 'Note: For the BBC, we used ZJ'; cat large.txt; } > noted.txt
+expect_exit 1 "$PROGRAM" blank noted.txt
+expect_line out '[withheld]'

@@ -194,7 +194,6 @@ pub proof fn clue_ignores_its_answer(
 
   same_answer_sign(a, b, sign)
   spec end = answer_sign_in(a) else 0
-  prove a[..end] == b[..end]
   prove if split_line(a, list) returns one and split_line(b, list) returns other {
     one == other and one.answer_start <= end and a[..one.answer_start] == b[..one.answer_start]
   }

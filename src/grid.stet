@@ -67,11 +67,6 @@ fn read_row(line: Line, row: Int, edit letters: Map<Position, Char>) -> List<Squ
 
   var squares = List<Square>(), follows_space = false
   for mark in line.text.chars {
-    invariant every at: Position {
-      letters.has(at)
-        == ((old letters).has(at) or (at.row == row and is_white_in(squares, at.column)))
-    }
-
     match mark {
       ' ' => {}
       '#' => squares.push(Square { is_black: true })

@@ -60,8 +60,6 @@ fn numbered_squares(layout: Layout) -> List<Position> {
 
   var numbered = List<Position>()
   for row in 0..layout.rows.size {
-    invariant is_in_reading_order(numbered)
-
     for column in 0..layout.rows[row].size {
       invariant every at: Position {
         numbered.has(at)

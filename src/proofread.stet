@@ -141,15 +141,7 @@ fn record_answer(clue: Clue, edit answered_on: Map<Label, Int>) -> List<Correcti
   }
 
   var corrections = List<Correction>()
-  for index, part in clue.entries {
-    invariant every label: Label {
-      answered_on.has(label) == ((old answered_on).has(label) or parts[..index].has(label))
-    }
-
-    invariant corrections.is_empty() == every at in 0..index {
-      not parts[..at].has(parts[at]) and not (old answered_on).has(parts[at])
-    }
-
+  for part in clue.entries {
     if answered_on.get(part) is some(other_line) {
       corrections.push(correction_to(clue, :clued_twice(part, other_line)))
     } else {

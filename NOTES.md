@@ -31,6 +31,7 @@
 6. The blank puzzle never reveals a solution letter.
 7. The solution matches the blank puzzle: the same squares, bars and numbers, with the setter's
    letters.
+8. A puzzle that breaks none of the rules on this page passes.
 
 ## Other rules that a user would notice
 - Each list of clues has to be in rising order, and each clue needs some wording.
@@ -42,6 +43,7 @@
   becomes one, no space is added, and control characters become U+FFFD.
 - A clue spells out its answer if the whole answer is one of its words, or several in a row. Its
   wording is then printed as `[withheld]`. An answer that's hidden inside other words is fair.
+  While one of its entries is missing or has a `?`, only the written answer is looked for.
 - A heading line that gives an answer away is printed as `[withheld]` in the blank puzzle, and in full
   in the solution. References are checked in a `Note:`, but not in a title or a setter's name.
 - A clue may spell out another entry's answer, unless it also refers to that entry and has the answer

@@ -132,6 +132,11 @@ test "every entry that a See line names is in the grid" {
     == ["line 10, 2 down: the clue refers to 99 down, which isn't in the grid"]
 }
 
+test "a See line for part of a linked answer doesn't lead to a clue that only names it" {
+  expect corrections_to("1,3 Phrase\n3 See 1 down", "1 Motor in 3 across\n2 Pull")
+    == ["line 7, 3 across: the clue says to see 1 down, but this entry has its clue elsewhere"]
+}
+
 test "See lines that lead to each other don't cover anything" {
   expect corrections_to("1 See 3\n3 See 1") == [
     "line 6, 1 across: the clue says to see 3 across, where no clue includes this entry",

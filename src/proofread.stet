@@ -10,7 +10,7 @@ import ./numbering { Label }
 import ./rules {
   Entries, fits, has_length_it_needs, has_right_length, is_answered, is_covered, is_in_grid,
   is_listed, is_sound, is_sound_clue, is_sound_grid, is_sound_heading, is_well_placed,
-  leads_to_a_clue, states_all_lengths_or_none,
+  leads_to_a_clue, leads_to_its_own_clue, states_all_lengths_or_none,
 }
 
 // A crossword passes if this returns nothing.
@@ -26,6 +26,10 @@ pub fn proofread(crossword: Crossword) -> List<Correction> {
 
   claim if result.is_empty() {
     every clue in crossword.clues { leads_to_a_clue(clue, crossword.clues) }
+  }
+
+  claim if result.is_empty() {
+    every clue in crossword.clues { leads_to_its_own_clue(clue, crossword.clues) }
   }
 
   claim if result.is_empty() {

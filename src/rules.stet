@@ -118,6 +118,14 @@ pub spec fn leads_to_a_clue(clue: Clue, clues: [Clue]) -> Bool {
   }
 }
 
+// If a real clue is for a "See" line's entry, that's the one that the solver is sent to.
+pub spec fn leads_to_its_own_clue(clue: Clue, clues: [Clue]) -> Bool {
+  target = clue.see else return true
+  every other in clues {
+    if other.see is none and other.entries.has(clue.entries[0]) { other.entries[0] == target }
+  }
+}
+
 pub spec fn is_in_grid(labels: [Label], entries: Entries) -> Bool {
   every label in labels { entries.has(label) }
 }

@@ -51,8 +51,9 @@
 - A note in a length, as in `(7, two words)`, is checked like wording. A withheld clue loses such a
   length, and keeps a plain one.
 - A linked answer's words may break anywhere, and not only where its entries end.
-- A `See` line may also lead to a clue that only names its entry, as "With 5-Down, …" does. If that
-  clue states a length, it's for its own entry, and the `See` line has to state one too.
+- A `See` line may also lead to a clue that only names its entry, as "With 5-Down, …" does, unless the
+  entry is part of a linked answer. If that clue states a length, it's for its own entry, and the
+  `See` line has to state one too.
 - A clue may not refer to its own number. A `See` line may, as in `5 See 1,5`. Its first number is
   where it leads, and the others only have to be in the grid.
 - A number isn't a reference if it begins with 0, or is part of something like `B12`, `B-52`, `£5`,

@@ -24,6 +24,7 @@ pub type ClueFault =
   | dangling_reference(Label)
   | self_reference
   | see_leads_nowhere(Label)
+  | see_leads_astray(Label)
   | wrong_answer(written: Text, in_grid: Text)
   | wrong_word_breaks(written: Text, sizes: List<Int>)
   | gives_away_answer
@@ -76,6 +77,8 @@ fn ClueFault.message(self) -> Text {
     :dangling_reference(label) => "the clue refers to {label}, which isn't in the grid"
     :self_reference => "the clue refers to itself"
     :see_leads_nowhere(label) => "the clue says to see {label}, where no clue includes this entry"
+    :see_leads_astray(label) =>
+      "the clue says to see {label}, but this entry has its clue elsewhere"
     :wrong_answer(written, in_grid) =>
       "the answer is given as \"{written}\", but the grid has {in_grid}"
     :wrong_word_breaks(written, sizes) => "the words of \"{written}\" are ({sizes.map(size => "{size}").join(",")}), which isn't what the clue says"

@@ -233,6 +233,7 @@ fn faulty_see_lines(clues: [Clue]) -> List<Correction> {
     if clue.see is none { positions[clue.label()] = index }
   }
 
+  answered = answered_entries(clues)
   var corrections = List<Correction>()
   for index, clue in clues {
     invariant if corrections.is_empty() {
@@ -251,16 +252,25 @@ fn faulty_see_lines(clues: [Clue]) -> List<Correction> {
       continue
     }
 
-    if see_fault(clue, clues[at]) is some(fault) { corrections.push(correction_to(clue, fault)) }
+    if see_fault(clue, clues[at], answered) is some(fault) {
+      corrections.push(correction_to(clue, fault))
+    }
   }
 
   corrections
 }
 
+fn answered_entries(clues: [Clue]) -> Set<Label> {
+  claim every label: Label { result.has(label) == is_answered(label, clues) }
+
+  Set.of(clues.filter(clue => clue.see is none).flat_map(clue => clue.entries))
+}
+
 // American puzzles link entries in the wording, as in "With 5-Down, a late visitor". The length in
 // such a clue is that of its own entry, so the "See" line has to state the other.
-fn see_fault(see_line: Clue, target: Clue) -> ClueFault? {
+fn see_fault(see_line: Clue, target: Clue, answered: Set<Label>) -> ClueFault? {
   if target.entries.has(see_line.label()) { return none }
   if not target.references.has(see_line.label()) { return :see_leads_nowhere(target.label()) }
+  if answered.has(see_line.label()) { return :see_leads_astray(target.label()) }
   if target.length is not none and see_line.length is none { :no_length } else { none }
 }

@@ -108,14 +108,17 @@ pub spec fn has_right_length(clue: Clue, entries: Entries) -> Bool {
   length.words.sum() == clue.entries.sum(label => entries.get(label)?.length else 0)
 }
 
-// A "See" line sends the solver to a real clue, which links this entry or names it in its wording.
+// A "See" line sends the solver to a real clue, which links this entry. If no clue does, then it
+// names the entry in its wording.
 pub spec fn leads_to_a_clue(clue: Clue, clues: [Clue]) -> Bool {
   target = clue.see else return true
   any other in clues {
-    other.entries[0] == target
-      and other.see is none
-      and (other.entries.has(clue.entries[0]) or other.references.has(clue.entries[0]))
+    other.entries[0] == target and other.see is none and includes(other, clue.entries[0], clues)
   }
+}
+
+spec fn includes(clue: Clue, label: Label, clues: [Clue]) -> Bool {
+  clue.entries.has(label) or (clue.references.has(label) and not is_answered(label, clues))
 }
 
 // If a real clue is for a "See" line's entry, that's the one that the solver is sent to.

@@ -97,6 +97,10 @@ test "numbers that aren't references" {
   expect references_of(each("3-1 down", "B-52 down", "4 downs", "See 5 or 6 ships", "In 2D")) == ""
 }
 
+test "a score or a quantity isn't a reference after see" {
+  expect references_of(each("Fans see 9-1 win", "We see 9,000 stars", "Shoppers see 50% off")) == ""
+}
+
 test "a line that isn't a clue is refused" {
   expect across(
     each("Pet (3)", "1st pet", "1-5 Pet", "1, Pet", "1d Pet", "1,5 ,7-Down22")

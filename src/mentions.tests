@@ -139,3 +139,17 @@ test "every spelling of a reference is found after every opener" {
     }
   }
 }
+
+// Each makes one quantity of the numbers that stand for # and @.
+const quantities = ["#-@", "#–@", "#.@", "#:@", "#,000", "#%", "#.@%", "£#", "B#", "B-#"]
+
+test "no part of a quantity is a reference, whatever is around it" (first: Number, second: Number) {
+  for quantity in quantities {
+    written = quantity.replace("#", "{first}").replace("@", "{second}")
+    for before in ["", "Like ", "See ", "We see ", "(see "] {
+      for after in ["", ".", ")", " win", " down", ", perhaps"] {
+        expect references_in(tokenize("{before}{written}{after}")) == []
+      }
+    }
+  }
+}

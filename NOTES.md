@@ -57,7 +57,7 @@
 - A clue may not refer to its own number. A `See` line may, as in `5 See 1,5`. Its first number is
   where it leads, and the others only have to be in the grid.
 - A number isn't a reference if it begins with 0, or is part of something like `B12`, `B-52`, `£5`,
-  `2-1` or `2.5`.
+  `2-1`, `2.5`, `1,000` or `50%`.
 - A number from 1500 to 2099 in parentheses is a year, and not a length. Nor is `[5]` a length, so a
   puzzle that writes them all that way states none.
 - A written answer may differ from the grid in case and punctuation, and may have accents that the

@@ -205,6 +205,7 @@ fn may_be_reference(wording: [Token], at: Int) -> Bool {
 
   token = wording[at]
   if token.kind != :number or token.text.starts_with("0") { return false }
+  if starts_a_quantity(wording, at) { return false }
   if at == 0 or token.follows_space { return true }
   before = wording[at - 1]
   if before.kind == :word or before.is_one_of(["£", "$", "€", "¥"]) { return false }
@@ -219,6 +220,17 @@ fn may_be_reference(wording: [Token], at: Int) -> Bool {
     }
     :mark | :literal => true
   }
+}
+
+// Whether this is the first number of something like "2-1", "2.5", "10:30", "1,000" or "50%".
+fn starts_a_quantity(wording: [Token], at: Int) -> Bool {
+  mark = wording.get(at + 1) else return false
+  if mark.follows_space { return false }
+  if mark.is_one_of(["%"]) { return true }
+  rest = wording.get(at + 2) else return false
+  if rest.kind != :number or rest.follows_space { return false }
+  is_thousands = mark.is_one_of([","]) and rest.text.size == 3 and rest.text.starts_with("0")
+  is_thousands or is_hyphen(mark) or mark.is_one_of([".", ":"])
 }
 
 // These two are everyday words, unlike "12D" and "3A".

@@ -144,6 +144,14 @@ test "See lines that lead to each other don't cover anything" {
   ]
 }
 
+test "a line that only says where to look isn't taken for a real clue" {
+  nowhere = "the clue says to see 1 down, where no clue includes this entry"
+  expect corrections_to("1 Pet\n3 {each("See 1- and 2-Down", "See 1 down*", "(See 1 down)")}")
+    == ["line 7, 3 across: {nowhere}"]
+  expect corrections_to("1,3 See 1 down") == ["line 6, 1 across: {nowhere}"]
+  expect corrections_to("1,3,2 Phrase\n3 See 1 and 2", "1 Motor").is_empty()
+}
+
 test "entries may be linked in the wording" {
   expect corrections_to("1 With 3-Across, a phrase\n3 See 1-Across").is_empty()
   expect corrections_to("1 With 3 across, a phrase (3)\n3 See 1 (3)", down_with_lengths).is_empty()

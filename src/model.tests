@@ -197,6 +197,49 @@ test "a sound puzzle passes, with links and references between its entries" (
   expect clue_corrections(sample.file(clues)) == []
 }
 
+// Ways to say no more than where to look, with @ for the first entry and # for another.
+const see_forms = [
+  "See @",
+  "SEE @.",
+  "See @*",
+  "*See @",
+  "(See @)",
+  "See: @…",
+  "See @,",
+  "See @\u{200b}",
+  "See @/#",
+  "See @ and #",
+  "See @ or #",
+  "See @, and #.",
+  "See @ #",
+  "See @; #",
+]
+
+test "however a See line is written, it passes just when it leads to its entries' clue" (
+  sample: Sample,
+  form: u8,
+  is_for_two: Bool,
+  linked: (Bool, Bool),
+) {
+  words = sample.words()
+  [target, first, second, ..] = words else return
+  parts = if is_for_two { words[1..3] } else { words[1..2] }
+  are_linked = [linked.0, linked.1]
+
+  var clues = words.map(word => "{word.number(words)} Wording")
+  clues[0] = "{target.number(words)}"
+  for at, part in parts {
+    if are_linked[at] { clues[0].add(",{part.name(words)}") }
+    clues[at + 1] = ""
+  }
+
+  clues[0].add(" Wording")
+  numbers = "{first.number(words)}{if is_for_two { ",{second.name(words)}:" } else { "" }}"
+  see = pick(see_forms, form).replace("@", target.name(words)).replace("#", first.name(words))
+  clues[1] = "{numbers} {see}"
+  expect clue_corrections(sample.file(clues)).is_empty() == not are_linked[..parts.size].has(false)
+}
+
 type Place = in_wording | in_length | in_see_line | in_note
 type SmallNumber = Int where 1 <= it <= 12
 

@@ -51,6 +51,8 @@
 - A note in a length, as in `(7, two words)`, is checked like wording. A withheld clue loses such a
   length, and keeps a plain one.
 - A linked answer's words may break anywhere, and not only where its entries end.
+- A `See` line has "See" and some entries, with no other word but "and" or "or". It may have any
+  marks but `?` and `!`, which make it a real clue. It may be for several entries, as in `5,7 See 1`.
 - A `See` line may also lead to a clue that only names its entry, as "With 5-Down, …" does, unless the
   entry is part of a linked answer. If that clue states a length, it's for its own entry, and the
   `See` line has to state one too.

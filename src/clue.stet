@@ -148,7 +148,7 @@ fn clue_before_answer(
   var entries: List<Label> = [head.first]
   for part in head.later_parts { entries.push(part.resolve(list, numbering)) }
   wording = tokens[head.size..split.wording_end]
-  see = if head.later_parts.is_empty() { read_see(wording) } else { List() }
+  see = read_see(wording)
 
   // A note in the length, as in (7, two words), is printed, so it's checked like the wording.
   length = tokens[split.wording_end..]

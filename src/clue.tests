@@ -60,10 +60,11 @@ test "a bare number is in the clue's own list, unless only the other list has it
 }
 
 test "a clue that only says where to look" {
-  clue = across(each("4 See 2", "4 see 2 down.", "4 See 2-Down", "4 See 2D", "4 See 2 (4)"))
+  clue =
+    across(each("4 See 2", "4 see 2 down.", "4 See 2-Down", "4 See 2D", "4 See 2 (4)", "4,1 See 2"))
   expect clue.see == Label { number: 2, direction: :down }
   expect clue.references.is_empty()
-  expect across(each("4 See 2 ships", "4 See", `4 \See 2`, "4 See 2?", "4,1 See 2")).see is none
+  expect across(each("4 See 2 ships", "4 See", `4 \See 2`, "4 See 2?", "4 See 2-1")).see is none
 }
 
 test "a See line keeps every entry that it names" {
@@ -71,6 +72,8 @@ test "a See line keeps every entry that it names" {
   expect clue.see == Label { number: 2, direction: :down }
   expect names_of(clue.references) == "4 across"
   expect names_of(across("4 See 1, 99 down, 2, 98").references) == "99 down, 2 down, 98 across"
+  expect across("4 See 1- and 3-Down").see == Label { number: 1, direction: :down }
+  expect across("4 See 1,3 down").see == Label { number: 1, direction: :across }
 }
 
 fn references_of(wording: Str) -> Text { names_of(across("1 {wording}").references) }

@@ -121,8 +121,8 @@ spec fn Mention.is_at(self, tokens: [Token], at: Int) -> Bool {
     and (stated_direction(tokens, at) is none or stated_direction(tokens, at) == @direction)
 }
 
-// If the wording is no more than "See 1", "See 1 across" or "See 1,5", returns each of its entries.
-// Otherwise it returns nothing.
+// If the wording is no more than "See" and some entries, as in "See 1,5" or "(See 1- and 5-Down)",
+// returns each of them. Otherwise it returns nothing, as it does for a riddle such as "See 2?".
 pub fn read_see(wording: [Token]) -> List<Mention> {
   claim if succeeds and not result.is_empty() {
     every at in 0..wording.size {
@@ -132,23 +132,34 @@ pub fn read_see(wording: [Token]) -> List<Mention> {
     }
   }
 
-  [see, number, ..] = wording else return []
-  if not see.is_one_of(["see"]) or number.kind != :number { return [] }
-  var numbers_at: List<Int> = [1], end = suffix_of(wording, 1)?.end else 2
-  while has_another_part(wording, end) {
-    invariant 2 <= end <= wording.size and numbers_at.size > 0
+  see = wording.find_where(token => token.kind != :mark) else return []
+  if not wording[see].is_one_of(["see"]) { return [] }
+  var numbers_at = List<Int>(), end = see + 1, is_list = false
+  while end < wording.size {
     invariant every at in 0..end {
       if wording[at].kind == :number { numbers_at.has(at) }
     }
 
-    numbers_at.push(end + 1)
-    end = suffix_of(wording, end + 1)?.end else (end + 2)
+    token = wording[end]
+    if token.kind == :number and not starts_a_quantity(wording, end) {
+      numbers_at.push(end)
+      end = suffix_of(wording, end)?.end else (end + 1)
+    } else if token.is_one_of(["and", "or"]) {
+      is_list = true
+      end += 1
+    } else if token.kind == :mark and not token.is_one_of(["?", "!"]) {
+      end += 1
+    } else {
+      return []
+    }
   }
 
-  if not wording[end..].all(token => token.is_one_of(["."])) { return [] }
+  // The 1 of "See 1 and 5 down" is down too, but that of the linked "See 1,5 down" needn't be.
+  last = numbers_at.last() else return []
+  shared_direction = if is_list { suffix_of(wording, last)?.direction } else { none }
   numbers_at.map(at => Mention {
     number: number_in(wording[at]),
-    direction: suffix_of(wording, at)?.direction,
+    direction: suffix_of(wording, at)?.direction else shared_direction,
   })
 }
 

@@ -8,9 +8,10 @@ import ./heading { HeadingLine }
 import ./layout { Direction }
 import ./numbering { Label }
 import ./rules {
-  Entries, fits, has_length_it_needs, has_right_length, is_answered, is_covered, is_in_grid,
-  is_listed, is_sound, is_sound_clue, is_sound_grid, is_sound_heading, is_well_placed,
-  leads_to_a_clue, leads_to_its_own_clue, states_all_lengths_or_none,
+  Entries, an_entry_has_one_clue, no_see_line_leads_astray, fits, has_length_it_needs,
+  has_right_length, is_answered, is_covered, is_in_grid, is_listed, is_sound, is_sound_clue,
+  is_sound_grid, is_sound_heading, is_well_placed, leads_to_a_clue, leads_to_its_own_clue,
+  states_all_lengths_or_none,
 }
 
 // A crossword passes if this returns nothing.
@@ -49,6 +50,12 @@ pub fn proofread(crossword: Crossword) -> List<Correction> {
   corrections += faulty_see_lines(clues)
   corrections += missing_lengths(clues)
   corrections += missing_clues(grid, clues)
+  prove if corrections.is_empty() {
+    every clue in clues { leads_to_its_own_clue(clue, clues) }
+  } by {
+    no_see_line_leads_astray(clues)
+  }
+
   corrections.sorted_by(correction => correction.sort_key())
 }
 
@@ -252,7 +259,19 @@ fn faulty_see_lines(clues: [Clue]) -> List<Correction> {
       continue
     }
 
+    prove if is_well_placed(clues) {
+      every other in clues {
+        if other.entries[0] == target { identical(other, clues[at]) }
+      }
+    } by {
+      an_entry_has_one_clue(clues)
+    }
+
     if see_fault(clue, clues[at], answered) is some(fault) {
+      prove if is_well_placed(clues) {
+        not (leads_to_a_clue(clue, clues) and has_length_it_needs(clue, clues))
+      }
+
       corrections.push(correction_to(clue, fault))
     }
   }
@@ -269,8 +288,19 @@ fn answered_entries(clues: [Clue]) -> Set<Label> {
 // American puzzles link entries in the wording, as in "With 5-Down, a late visitor". The length in
 // such a clue is that of its own entry, so the "See" line has to state the other.
 fn see_fault(see_line: Clue, target: Clue, answered: Set<Label>) -> ClueFault? {
-  if target.entries.has(see_line.label()) { return none }
-  if not target.references.has(see_line.label()) { return :see_leads_nowhere(target.label()) }
-  if answered.has(see_line.label()) { return :see_leads_astray(target.label()) }
+  claim (result is none) == every part in see_line.entries {
+    target.entries.has(part)
+      or (target.references.has(part)
+        and not answered.has(part)
+        and (target.length is none or see_line.length is not none))
+  }
+
+  unlinked = see_line.entries.filter(part => not target.entries.has(part))
+  if unlinked.is_empty() { return none }
+  if unlinked.any(part => not target.references.has(part)) {
+    return :see_leads_nowhere(target.label())
+  }
+
+  if unlinked.any(part => answered.has(part)) { return :see_leads_astray(target.label()) }
   if target.length is not none and see_line.length is none { :no_length } else { none }
 }

@@ -53,6 +53,23 @@ pub spec fn is_well_placed(clues: [Clue]) -> Bool {
   every at in 0..clues.size { is_well_placed_after(clues[at], clues[..at]) }
 }
 
+pub proof fn an_entry_has_one_clue(clues: [Clue]) {
+  require is_well_placed(clues)
+  claim every a in clues {
+    every b in clues {
+      if a.entries[0] == b.entries[0] { identical(a, b) }
+    }
+  }
+
+  claim every a in clues {
+    every b in clues {
+      every part in a.entries {
+        if a.see is none and b.see is none and b.entries.has(part) { a.entries[0] == b.entries[0] }
+      }
+    }
+  }
+}
+
 spec fn is_well_placed_after(clue: Clue, earlier: [Clue]) -> Bool {
   label = clue.entries[0]
   is_in_order = earlier.size == 0
@@ -87,7 +104,7 @@ pub spec fn has_length_it_needs(clue: Clue, clues: [Clue]) -> Bool {
   target = clue.see else return true
   clue.length is not none or every other in clues {
     if other.entries[0] == target and other.see is none {
-      other.length is none or other.entries.has(clue.entries[0])
+      other.length is none or every part in clue.entries { other.entries.has(part) }
     }
   }
 }
@@ -108,12 +125,14 @@ pub spec fn has_right_length(clue: Clue, entries: Entries) -> Bool {
   length.words.sum() == clue.entries.sum(label => entries.get(label)?.length else 0)
 }
 
-// A "See" line sends the solver to a real clue, which links this entry. If no clue does, then it
-// names the entry in its wording.
+// A "See" line sends the solver to a real clue, which links each of the line's entries. It may
+// just name one in its wording, if no real clue is for that entry.
 pub spec fn leads_to_a_clue(clue: Clue, clues: [Clue]) -> Bool {
   target = clue.see else return true
   any other in clues {
-    other.entries[0] == target and other.see is none and includes(other, clue.entries[0], clues)
+    other.entries[0] == target
+      and other.see is none
+      and every part in clue.entries { includes(other, part, clues) }
   }
 }
 
@@ -125,8 +144,17 @@ spec fn includes(clue: Clue, label: Label, clues: [Clue]) -> Bool {
 pub spec fn leads_to_its_own_clue(clue: Clue, clues: [Clue]) -> Bool {
   target = clue.see else return true
   every other in clues {
-    if other.see is none and other.entries.has(clue.entries[0]) { other.entries[0] == target }
+    every part in clue.entries {
+      if other.see is none and other.entries.has(part) { other.entries[0] == target }
+    }
   }
+}
+
+pub proof fn no_see_line_leads_astray(clues: [Clue]) {
+  require is_well_placed(clues) and every clue in clues { leads_to_a_clue(clue, clues) }
+  claim every clue in clues { leads_to_its_own_clue(clue, clues) }
+
+  an_entry_has_one_clue(clues)
 }
 
 pub spec fn is_in_grid(labels: [Label], entries: Entries) -> Bool {

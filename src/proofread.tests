@@ -189,6 +189,19 @@ test "a written answer breaks where its length says" {
     == ["line 6, 1 across: the words of \"CAT ROW\" are (3,3), which isn't what the clue says"]
 }
 
+test "a note doesn't get a wrong length through" {
+  expect corrections_to("1,3 Phrase (4, 2 hyphenated words)", down_with_lengths)
+    == ["line 6, 1 across: the clue says 4 letters, but the grid has 3 + 3 = 6"]
+  expect corrections_to("1,3 Phrase (2,4, hyphenated) = CAT-ROW", down_with_lengths)
+    == ["line 6, 1 across: the words of \"CAT-ROW\" are (3,3), which isn't what the clue says"]
+  expect corrections_to("1,3 Phrase (2 Latin words)").is_empty()
+}
+
+test "a length is checked in square brackets, or with a word processor's hyphen" {
+  expect corrections_to("1 Pet {each("[4]", "(2\u{2011}2)")}", "", "CAT")
+    == ["line 4, 1 across: the clue says 4 letters, but the grid has 3"]
+}
+
 test "a clue doesn't spell out its own answer" {
   given_away: List<Text> = [
     "line 6, 1 across: the clue spells out its own answer, so the blank puzzle withholds it",

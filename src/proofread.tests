@@ -1,5 +1,6 @@
 import ./corrections { corrections_page }
 import ./crossword { read_crossword }
+import ./helpers { pick }
 
 // The entries are 1 across CAT, 3 across ROW, 1 down CAR and 2 down TOW. The clues start on line 6.
 const small_grid = "CAT\nA#O\nROW"
@@ -219,4 +220,44 @@ test "a clue doesn't spell out, in capitals, an entry that it refers to" {
   expect corrections_to(
     "1 {each("Pet in a ROW", "Pet in 1 down, a ROW", "Row of 3 across")}\n3 Line"
   ).is_empty()
+}
+
+type WordSize = Int where 1 <= it <= 3
+type WordSizes = List<WordSize> where 1 <= it.size <= 3
+
+const word_breaks = [",", ", ", " ", "-", "\u{2010}", "\u{2011}", "–"]
+
+const length_notes = [
+  "",
+  " letters",
+  " hyphenated",
+  ", hyphenated",
+  ", two words",
+  " two words",
+  ", 2 words",
+  "; 3 wds.",
+  ", 2 hyphenated words",
+  ", 2-words",
+  ", 3 Latin words",
+  " letters, 2 words",
+]
+
+test "however a length is written, it passes just when it fits the answer" (
+  stated: WordSizes,
+  actual: WordSizes,
+  picks: (u8, u8),
+) {
+  words = actual.map(size => "Q".repeat(size))
+  if actual.sum() < 2 { return }
+  answer = words.join(pick(word_breaks, picks.0))
+  sizes = stated.map(size => "{size}").join(pick(word_breaks, picks.1))
+  for note in length_notes {
+    // A total with a note doesn't say where the words break, and nor does a one-word answer.
+    has_no_breaks = actual.size == 1 or (stated.size == 1 and note != "")
+    is_right = stated == actual or (has_no_breaks and stated.sum() == actual.sum())
+    for length in ["({sizes}{note})", "[{sizes}{note}]"] {
+      expect corrections_to("1 Phrase {length} = {answer}", "", words.join("")).is_empty()
+        == is_right
+    }
+  }
 }

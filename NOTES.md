@@ -60,11 +60,11 @@
   where it leads, and the others only have to be in the grid.
 - A number isn't a reference if it begins with 0, or is part of something like `B12`, `B-52`, `£5`,
   `2-1`, `2.5`, `1,000` or `50%`.
-- A number from 1500 to 2099 in parentheses is a year, and not a length. Nor is `[5]` a length, so a
-  puzzle that writes them all that way states none.
+- A clue's length is its last one in parentheses, or failing that, in square brackets. A number from
+  1500 to 2099 is a year, and not a length, and `(2 Latin words)` isn't one either.
 - A written answer may differ from the grid in case and punctuation, and may have accents that the
   grid leaves off. If it has several words, their sizes have to be the stated ones, but a hyphen and a
-  space count alike.
+  space count alike. A total with a note, as in `(7, two words)`, allows any breaks.
 - Corrections come in this order: the grid's, each line's, and then the entries that have no clue.
 - `save` refuses to replace its own input, and leaves the folder alone if the input can't be read. If
   it's interrupted, some pages may be missing, and corrections.txt is always the last to appear.

@@ -5,6 +5,7 @@ import ./corrections { ClueFault }
 import ./grid { Grid, is_letter_or_digit, unfilled }
 import ./heading { HeadingLine }
 import ./numbering { Label }
+import ./tokens { tokenize }
 
 // Checks the answer that's written after a clue, if there is one.
 pub fn answer_fault(clue: Clue, grid: Grid) -> ClueFault? {
@@ -17,7 +18,7 @@ pub fn answer_fault(clue: Clue, grid: Grid) -> ClueFault? {
   length = try clue.length
   stated = length.words.map(letters => Int(letters))
   sizes = word_sizes(written)
-  if length.has_note or sizes.size == 1 or sizes == stated or sizes.sum() != stated.sum() {
+  if length.is_only_a_total() or sizes.size == 1 or sizes == stated or sizes.sum() != stated.sum() {
     return none
   }
 
@@ -114,10 +115,13 @@ fn letters_of(text: Str) -> List<Char> {
 }
 
 fn word_sizes(answer: Str) -> List<Int> {
-  unicode
-    .split_where(answer, char => char is ' ' | ',' | '-' | '–')
-    .map(word => letters_of(word).size)
-    .filter(size => size > 0)
+  var sizes: List<Int> = [0]
+  for token in tokenize(answer) {
+    if token.follows_space or token.is_dash() or token.is_one_of([","]) { sizes.push(0) }
+    sizes[sizes.size - 1] += letters_of(token.text).size
+  }
+
+  sizes.filter(size => size > 0)
 }
 
 // A grid may leave off an accent, so CAFÉ spells CAFE. It doesn't work the other way around.

@@ -1,10 +1,13 @@
 // Reads the length that a clue states, such as (5), (3,4), (3-4) or (7, two words).
 import ./tokens { Token }
 
-// `has_note` means that a note such as "two words" stands in for the places where the words break.
+// `has_note` means that there's a note such as "two words" after the numbers.
 pub data StatedLength { words: List<u32>, has_note: Bool = false }
 
-// Where a stated length is among a clue's tokens, with its parentheses.
+// In (7, two words), the note stands in for the places where the words break.
+pub fn StatedLength.is_only_a_total(self) -> Bool { @has_note and @words.size == 1 }
+
+// Where a stated length is among a clue's tokens, with its brackets.
 pub data FoundLength { start: Int, end: Int, length: StatedLength }
 
 pub type NumberTooLarge {}
@@ -15,14 +18,21 @@ pub fn number_in(token: Token) -> u32 {
   u32.of(token.text.to_int() else fail NumberTooLarge {}) else fail NumberTooLarge {}
 }
 
+// Square brackets may hold a footnote's number, so they only count if there's no other length.
 pub fn last_length_in(tokens: [Token]) -> FoundLength? {
+  claim if succeeds and result is some(found) { 0 <= found.start < found.end <= tokens.size }
+
+  last_length_between("(", ")", tokens) else last_length_between("[", "]", tokens)
+}
+
+fn last_length_between(opener: Str, closer: Str, tokens: [Token]) -> FoundLength? {
   claim if succeeds and result is some(found) { 0 <= found.start < found.end <= tokens.size }
 
   var close: Int? = none
   for at, token in reverse tokens {
-    if token.is_one_of([")"]) {
+    if token.is_one_of([closer]) {
       close = at
-    } else if token.is_one_of(["("]) and close.take() is some(end) {
+    } else if token.is_one_of([opener]) and close.take() is some(end) {
       if read_length(tokens[at + 1..end]) is some(length) {
         return FoundLength { start: at, end: end + 1, length }
       }
@@ -43,7 +53,8 @@ fn read_length(inside: [Token]) -> StatedLength? {
       // The two sides of (1'5) are one word.
       before = if follows_apostrophe { try words.pop() } else { 0 }
       words.push(before.checked_add(letters) else fail NumberTooLarge {})
-    } else if words.is_empty() or not token.is_one_of([",", ";", "-", "–", ".", "'", "’"]) {
+    } else if words.is_empty()
+        or not (token.is_dash() or token.is_one_of([",", ";", ".", "'", "’"])) {
       return none
     }
 
@@ -60,13 +71,24 @@ fn start_of_note(inside: [Token]) -> Int? {
     return none
   }
 
-  // The 2 of "2 words" belongs to the note.
-  if inside[first_word].is_one_of(["words", "wds"]) and first_word > 0 {
-    first_word - 1
-  } else {
-    first_word
-  }
+  min(first_word, word_count_in(inside) else first_word)
 }
+
+// Finds the 2 of "2 words" or "2 hyphenated words", which belongs to the note.
+fn word_count_in(inside: [Token]) -> Int? {
+  noun = try inside.find_where(token => token.is_one_of(["words", "wds"]))
+  for at, token in reverse inside[..noun] {
+    if token.kind == :number { return at }
+
+    // The 7 of (7 two words) or (7, hyphenated words) is the length.
+    if token.is_one_of(counts) or token.is_one_of(["letters"]) { return none }
+    if token.kind != :word and not token.is_dash() { return none }
+  }
+
+  none
+}
+
+const counts = ["two", "three", "four", "five", "six", "seven", "eight", "nine", "ten"]
 
 // A puzzle that states no lengths may well have a clue such as "Beatles film (1965)".
 fn is_year(number: u32) -> Bool { 1500 <= number <= 2099 }

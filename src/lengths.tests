@@ -7,6 +7,7 @@ test "the usual ways to state a length" {
   expect length_of("Pet (3)") == StatedLength { words: [3] }
   expect length_of(each("(3,4)", "(3, 4)", "(3-4)", "(3–4)", "(3 4)", "(3.4.)"))
     == StatedLength { words: [3, 4] }
+  expect length_of(each("Pet [3]", "Pet [1] (3)", "Pet (3) [1]")) == StatedLength { words: [3] }
   expect length_of("(3,1'5)") == StatedLength { words: [3, 6] }
   expect length_of(
     each("(7, two words)", "(7, 2 words)", "(7; 2 wds.)", "(7, hyphenated)", "(7 letters)")

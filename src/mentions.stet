@@ -272,10 +272,7 @@ fn numbers_after_see(wording: [Token]) -> Set<Int> {
   found
 }
 
-// A word processor may have turned a hyphen into one of its relatives.
-fn is_hyphen(token: Token) -> Bool {
-  not token.follows_space and token.is_one_of(["-", "\u{2010}", "\u{2011}", "–"])
-}
+fn is_hyphen(token: Token) -> Bool { not token.follows_space and token.is_dash() }
 
 // Reads the direction in "5 down", "5-Down", "5dn" or "5d", given the position of the number.
 fn suffix_of(tokens: [Token], number_at: Int) -> Suffix? {

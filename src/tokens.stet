@@ -72,6 +72,9 @@ pub fn Token.is_one_of(self, choices: [Str]) -> Bool {
   @kind is :word | :mark and choices.any(choice => @text.equals_no_case_ascii(choice))
 }
 
+// A word processor may have turned a hyphen into one of its relatives.
+pub fn Token.is_dash(self) -> Bool { @is_one_of(["-", "\u{2010}", "\u{2011}", "–"]) }
+
 fn texts_of(line: Str) -> List<Text> { tokenize(line).map(token => token.text) }
 
 expect texts_of("12ac: it's 'café'...")

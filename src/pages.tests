@@ -29,6 +29,13 @@ test "a clue that spells out its answer keeps its number and its length" {
   expect blank_of("CAT", "1 A cat (3)").contains("\n1 [withheld] (3)\n")
 }
 
+test "an answer with 's after it, or with a digit in it, isn't in the blank puzzle" {
+  expect first_clue_in(blank_of("CAT", "1 Cat's a pet (3)")) == "1 [withheld] (3)"
+  expect first_clue_in(blank_of("R2D2", "1 Droid (4, hyphenated R2-D2)")) == "1 [withheld]"
+  expect blank_page(read_crossword("Note: The theme is R2D2\nGrid:\nR2D2\nAcross:\nDown:"))
+    .starts_with("[withheld]\n")
+}
+
 type Letter = u8 where 'A' <= it <= 'Z'
 
 test "the blank puzzle is the same for any letters" (letters: [Letter; 4], bar: Bool) {

@@ -36,6 +36,11 @@ test "an answer with 's after it, or with a digit in it, isn't in the blank puzz
     .starts_with("[withheld]\n")
 }
 
+test "only a final 's is left off, so a hidden answer is still fair" {
+  (answer, line) = each(("SPA", "1 Cat's pa"), ("CATPA", "1 Cat's pa"), ("DON", "1 Don't"))
+  expect first_clue_in(blank_of(answer, line)) == line
+}
+
 type Letter = u8 where 'A' <= it <= 'Z'
 
 test "the blank puzzle is the same for any letters" (letters: [Letter; 4], bar: Bool) {
@@ -109,4 +114,28 @@ test "a clue is withheld just when whole words in a row make its answer" (
   line = "1 Clue: {texts.join(pick([" ", "-", ", ", ". ", "\u{ad}"], separator)).lower_ascii()}."
   expect first_clue_in(blank_of(spelled(answer), line))
     == if is_given_away { "1 [withheld]" } else { line[..] }
+}
+
+// Each place that's checked for answers, as a heading and a clue, with @ for 1 across's answer.
+const places = [
+  ("Title: Tea", "1 Try @ here (5)"),
+  ("Title: Tea", "1 Wording (5, two words: @)"),
+  ("Title: Tea", "2 Like 1 across, @ (2)"),
+  ("Note: Try @ here", "1 Wording"),
+  ("Title: No. 1 is @", "1 Wording"),
+]
+
+test "a line that spells an answer out is withheld, wherever it is and whatever the answer has" (
+  picks: [u8; 4],
+  separator: u8,
+) {
+  squares = ["Q"] + picks.map(n => pick(["Q", "Z", "É", "7", "8"], n))
+  written = squares.join(pick(["", "-", " ", "."], separator))
+  for (heading, clue) in places {
+    for form in ["@", "@'s", "@’S", "'@'", "@'s?", "(@)"] {
+      file = "{heading}\nGrid:\n{squares.join("")}|XJ\nAcross:\n{clue}\nDown:"
+      blank = blank_page(read_crossword(file.replace("@", form.replace("@", written))))
+      expect not blank.contains("Q")
+    }
+  }
 }

@@ -41,8 +41,8 @@
 - A line in a list that isn't a clue is a correction, and is left out of the blank puzzle.
 - The blank puzzle prints the clues as they were written, wrong numbers included. A run of spaces
   becomes one, no space is added, and control characters become U+FFFD.
-- A clue spells out its answer if the whole answer is one of its words, or several in a row. Its
-  wording is then printed as `[withheld]`. An answer that's hidden inside other words is fair.
+- A clue spells out its answer if the whole answer is one of its words, or several in a row, with or
+  without `'s`. Its wording is then printed as `[withheld]`. An answer inside other words is fair.
   While one of its entries is missing or has a `?`, only the written answer is looked for.
 - A heading line that gives an answer away is printed as `[withheld]` in the blank puzzle, and in full
   in the solution. References are checked in a `Note:`, but not in a title or a setter's name.

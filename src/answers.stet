@@ -25,18 +25,36 @@ pub fn answer_fault(clue: Clue, grid: Grid) -> ClueFault? {
   :wrong_word_breaks(written, sizes)
 }
 
+// A word or a number of a clue or a heading. Its stem is what comes before any final 's.
+data Word { letters: List<Char>, stem_size: Size, has_small_letters: Bool }
+
+// How an answer has to be written, to count as given away.
+type Case = any_case | capitals
+
+fn words_of(texts: [Text]) -> List<Word> {
+  texts.map(text => {
+    ending = ["'s", "'S", "’s", "’S"].first_where(ending => text.ends_with(ending)) else ""
+    stem = text.trim_suffix(ending)
+    Word {
+      letters: letters_of(text),
+      stem_size: letters_of(stem).size,
+      has_small_letters: unicode.upper(stem) != stem,
+    }
+  })
+}
+
 // Whether the wording has the clue's whole answer as a word, or as several in a row. An answer
 // that's hidden inside other words is a fair cryptic clue.
 pub fn gives_away_answer(clue: Clue, grid: Grid) -> Bool {
-  spells_out_answer(clue.words.map(word => letters_of(word)), clue, grid)
+  spells_out_answer(words_of(clue.words), clue, grid, :any_case)
 }
 
 // Returns an entry that the clue refers to, and whose answer it has in capitals. In small letters,
 // that would be the "Down" of "With 5-Down" whenever the answer is DOWN.
 pub fn given_away_reference(clue: Clue, grid: Grid) -> Label? {
   if clue.references.is_empty() { return none }
-  runs = runs_of_capitals(clue.words).map(run => run.map(word => letters_of(word)))
-  clue.references.filter(label => runs.any(run => spells_out_entries(run, [label], grid))).first()
+  words = words_of(clue.words)
+  clue.references.filter(label => spells_out_entries(words, [label], grid, :capitals)).first()
 }
 
 pub fn is_withheld(clue: Clue, grid: Grid) -> Bool {
@@ -47,54 +65,59 @@ pub fn is_withheld(clue: Clue, grid: Grid) -> Bool {
 // with a full grid, so that only counts if the line also has the entry's number, or if a note puts
 // the word in capitals.
 pub fn given_away_by(line: HeadingLine, grid: Grid, clues: [Clue]) -> Label? {
+  words = words_of(line.words)
   numbers = Set.of(line.words.filter_map(word => word.to_int()))
-  if answer_among(line.words, grid, clues, label => numbers.has(label.number)) is some(label) {
+  if answer_among(words, grid, clues, :any_case, label => numbers.has(label.number))
+      is some(label) {
     return label
   }
 
-  if not line.is_prose { return none }
-  runs_of_capitals(line.words).filter_map(run => answer_among(run, grid, clues, _ => true)).first()
+  if line.is_prose { answer_among(words, grid, clues, :capitals, _ => true) } else { none }
 }
 
-// Looks in the text for the answer to each wanted entry, alone and as a part of a linked answer.
-fn answer_among(text: [Text], grid: Grid, clues: [Clue], is_wanted: fn(Label) -> Bool) -> Label? {
-  words = text.map(word => letters_of(word))
+// Looks for the answer to each wanted entry, alone and as a part of a linked answer.
+fn answer_among(
+  words: [Word],
+  grid: Grid,
+  clues: [Clue],
+  case: Case,
+  is_wanted: fn(Label) -> Bool,
+) -> Label? {
   for clue in clues {
-    if clue.entries.any(label => is_wanted(label)) and spells_out_answer(words, clue, grid) {
+    if clue.entries.any(label => is_wanted(label)) and spells_out_answer(words, clue, grid, case) {
       return clue.label()
     }
   }
 
   for label, _ in grid.numbering.entries {
-    if is_wanted(label) and spells_out_entries(words, [label], grid) { return label }
+    if is_wanted(label) and spells_out_entries(words, [label], grid, case) { return label }
   }
 
   none
 }
 
-// A run needs two letters to be an answer, which leaves out "A" and "I".
-fn runs_of_capitals(words: [Text]) -> List<List<Text>> {
-  words
-    .split_where(word => unicode.upper(word) != word or unicode.lower(word) == word)
-    .filter(run => run.sum(word => word.char_count()) >= 2)
-    .map(run => copy run)
+fn spells_out_answer(words: [Word], clue: Clue, grid: Grid, case: Case) -> Bool {
+  spells_out_entries(words, clue.entries, grid, case)
+    or (clue.answer is some(written) and is_spelled_out(letters_of(written), words, case))
 }
 
-fn spells_out_answer(words: [List<Char>], clue: Clue, grid: Grid) -> Bool {
-  spells_out_entries(words, clue.entries, grid)
-    or (clue.answer is some(written) and is_spelled_out(letters_of(written), words))
+fn spells_out_entries(words: [Word], entries: [Label], grid: Grid, case: Case) -> Bool {
+  grid_answer(entries, grid) is some(in_grid) and is_spelled_out(in_grid.char_list(), words, case)
 }
 
-fn spells_out_entries(words: [List<Char>], entries: [Label], grid: Grid) -> Bool {
-  grid_answer(entries, grid) is some(in_grid) and is_spelled_out(in_grid.char_list(), words)
-}
+fn is_spelled_out(answer: [Char], words: [Word], case: Case) -> Bool {
+  // It takes two squares to make an answer, which leaves out "A" and "I", and 12 has no capitals.
+  if case == :capitals and (answer.size < 2 or not answer.any(char => unicode.is_upper(char))) {
+    return false
+  }
 
-fn is_spelled_out(answer: [Char], words: [List<Char>]) -> Bool {
   for first in 0..words.size {
     var matched = 0
     for word in words[first..] {
-      end = matched + word.size
-      if end > answer.size or not spells(word, answer[matched..end]) { break }
+      if case == :capitals and word.has_small_letters { break }
+      if spells(word.letters[..word.stem_size], answer[matched..]) { return true }
+      end = matched + word.letters.size
+      if end > answer.size or not spells(word.letters, answer[matched..end]) { break }
       if end == answer.size { return true }
       matched = end
     }

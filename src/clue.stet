@@ -152,10 +152,9 @@ fn clue_before_answer(
 
   // A note in the length, as in (7, two words), is printed, so it's checked like the wording.
   length = tokens[split.wording_end..]
-  var words = length.filter(token => token.kind == :word)
-  if see.is_empty() {
-    words = wording.filter(token => token.kind is :word | :number) + words
-  }
+  note = length[(length.find_where(token => token.kind == :word) else length.size)..]
+  prose = if see.is_empty() { wording + note } else { copy note }
+  words = prose.filter(token => token.kind is :word | :number)
 
   references =
     (if see.is_empty() { references_in(wording) } else { copy see[1..] }) + references_in(length)

@@ -222,6 +222,14 @@ test "a clue doesn't spell out, in capitals, an entry that it refers to" {
   ).is_empty()
 }
 
+test "a clue doesn't spell out, in capitals, a linked answer that it names, or a part of its own" {
+  withheld = "the clue spells out the answer to 1 across, so the blank puzzle withholds it"
+  expect corrections_to("1,3 Phrase", "1 Motor in 1 across, CATROW\n2 Pull")
+    == ["line 8, 1 down: {withheld}"]
+  expect corrections_to("1,3 Phrase with CAT") == ["line 6, 1 across: {withheld}"]
+  expect corrections_to("1,3 Phrase with a cat").is_empty()
+}
+
 type WordSize = Int where 1 <= it <= 3
 type WordSizes = List<WordSize> where 1 <= it.size <= 3
 

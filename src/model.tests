@@ -316,6 +316,33 @@ test "a note that gives any entry away is caught, whether or not it has a clue" 
     == "[withheld]\n\n{blank_page(read_crossword(file))}"
 }
 
+type Speaker = a_note | another_clue | its_own_clue
+
+test "a line that names part of a linked answer can't print that part, or the whole, in capitals" (
+  sample: Sample,
+  names_second: Bool,
+  is_whole: Bool,
+  speaker: Speaker,
+) {
+  words = sample.words()
+  [first, second, other, ..] = words else return
+  named = if names_second { second } else { first }
+  letters = letters_at(if is_whole { first.squares + second.squares } else { named.squares })
+
+  var clues = words.map(word => "{word.number(words)} Wording"), heading = ""
+  clues[0] = "{first.number(words)},{second.name(words)} Wording"
+  clues[1] = ""
+  match speaker {
+    :a_note => heading = "Note: Like {named.name(words)}, {letters}\n"
+    :another_clue => clues[2] = "{other.number(words)} Like {named.name(words)}, {letters}"
+    :its_own_clue => clues[0].add(", {letters}")
+  }
+
+  file = heading + sample.file(clues)
+  expect clue_corrections(file).size == 1
+  expect not blank_page(read_crossword(file)).contains(letters)
+}
+
 const blocked: Str = embed "../examples/blocked.txt"
 
 const fragments = [

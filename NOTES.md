@@ -47,7 +47,8 @@
 - A heading line that gives an answer away is printed as `[withheld]` in the blank puzzle, and in full
   in the solution. References are checked in a `Note:`, but not in a title or a setter's name.
 - A clue may spell out another entry's answer, unless it also refers to that entry and has the answer
-  in capitals. Then it's reported and withheld.
+  in capitals. Then it's reported and withheld. That goes for the whole of a linked answer that the
+  entry is in, and for one entry of the clue's own linked answer.
 - A note in a length, as in `(7, two words)`, is checked like wording. A withheld clue loses such a
   length, and keeps a plain one.
 - A linked answer's words may break anywhere, and not only where its entries end.

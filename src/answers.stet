@@ -49,16 +49,38 @@ pub fn gives_away_answer(clue: Clue, grid: Grid) -> Bool {
   spells_out_answer(words_of(clue.words), clue, grid, :any_case)
 }
 
-// Returns an entry that the clue refers to, and whose answer it has in capitals. In small letters,
-// that would be the "Down" of "With 5-Down" whenever the answer is DOWN.
-pub fn given_away_reference(clue: Clue, grid: Grid) -> Label? {
-  if clue.references.is_empty() { return none }
-  words = words_of(clue.words)
-  clue.references.filter(label => spells_out_entries(words, [label], grid, :capitals)).first()
+// For each entry that's part of a linked answer, all of that answer's entries.
+pub type Links = Map<Label, Frozen<List<Label>>>
+
+pub fn links_in(clues: [Clue]) -> Links {
+  var links = Links()
+  for clue in clues {
+    if clue.see is not none or clue.entries.size == 1 { continue }
+    parts = Frozen.of(clue.entries)
+    for part in clue.entries { links[part] = parts }
+  }
+
+  links
 }
 
-pub fn is_withheld(clue: Clue, grid: Grid) -> Bool {
-  gives_away_answer(clue, grid) or given_away_reference(clue, grid) is not none
+// Returns an entry that the clue links or refers to, and whose answer it has in capitals. In small
+// letters, that would be the "Down" of "With 5-Down" whenever the answer is DOWN.
+pub fn given_away_entry(clue: Clue, grid: Grid, links: Links) -> Label? {
+  words = words_of(clue.words)
+  for label in clue.references {
+    if spells_out_entries(words, [label], grid, :capitals)
+        or (links.get(label) is some(parts) and spells_out_entries(words, parts, grid, :capitals)) {
+      return label
+    }
+  }
+
+  // The whole of the clue's own answer has a correction of its own.
+  if clue.entries.size == 1 or gives_away_answer(clue, grid) { return none }
+  clue.entries.filter(part => spells_out_entries(words, [part], grid, :capitals)).first()
+}
+
+pub fn is_withheld(clue: Clue, grid: Grid, links: Links) -> Bool {
+  gives_away_answer(clue, grid) or given_away_entry(clue, grid, links) is not none
 }
 
 // Returns an entry whose answer this line spells out. Any sentence is likely to share a short word

@@ -28,7 +28,7 @@ pub type ClueFault =
   | wrong_answer(written: Text, in_grid: Text)
   | wrong_word_breaks(written: Text, sizes: List<Int>)
   | gives_away_answer
-  | gives_away_reference(Label)
+  | gives_away_entry(Label)
 
 pub fn corrections_page(corrections: [Correction]) -> Text {
   if corrections.is_empty() { return "No corrections.\n" }
@@ -83,7 +83,7 @@ fn ClueFault.message(self) -> Text {
       "the answer is given as \"{written}\", but the grid has {in_grid}"
     :wrong_word_breaks(written, sizes) => "the words of \"{written}\" are ({sizes.map(size => "{size}").join(",")}), which isn't what the clue says"
     :gives_away_answer => "the clue spells out its own answer, so the blank puzzle withholds it"
-    :gives_away_reference(label) =>
+    :gives_away_entry(label) =>
       "the clue spells out the answer to {label}, so the blank puzzle withholds it"
   }
 }

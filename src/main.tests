@@ -163,6 +163,15 @@ test "save doesn't replace its input" with scenarios {
   })
 }
 
+test "save doesn't replace the file that its standard input came from" with scenarios {
+  with_tool(() => {
+    write_file("solution.txt", blocked)
+    expect run_command("save - --out .", input: blocked)
+      == refusal("the input is the folder's solution.txt, which would be replaced")
+    expect read_file("solution.txt") == blocked
+  })
+}
+
 test "save exits with 3 if it can't write" with scenarios {
   with_tool(() => {
     expect run_command("save blocked.txt --out blocked.txt").exit_code == 3

@@ -20,6 +20,20 @@ expect_line out "grid: row 1, column 3 isn't part of any entry"
 expect_exit 2 "$PROGRAM" check missing.txt
 expect_exit 0 "$PROGRAM" --help
 
+# Whichever page's name the input has, and however it arrives, save leaves the folder alone.
+for page in blank.txt solution.txt corrections.txt; do
+  rm -rf kept && mkdir kept && cp small.txt "kept/$page"
+  ln -f "kept/$page" hard.txt
+  ln -sf "kept/$page" soft.txt
+  for name in "kept/$page" hard.txt soft.txt; do
+    expect_exit 2 "$PROGRAM" save "$name" --out kept
+  done
+  expect_exit 2 "$PROGRAM" save - --out kept < "kept/$page"
+  cat "kept/$page" | expect_exit 2 "$PROGRAM" save - --out kept
+  cmp small.txt "kept/$page"
+  [ "$(ls kept)" = "$page" ]
+done
+
 # A 500 by 500 grid, barred into boxes of 2 by 2. Each box has three numbers and four entries.
 awk -v boxes=250 'BEGIN {
   print "Grid:"

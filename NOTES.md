@@ -67,5 +67,6 @@
   grid leaves off. If it has several words, their sizes have to be the stated ones, but a hyphen and a
   space count alike. A total with a note, as in `(7, two words)`, allows any breaks.
 - Corrections come in this order: the grid's, each line's, and then the entries that have no clue.
-- `save` refuses to replace its own input, and leaves the folder alone if the input can't be read. If
-  it's interrupted, some pages may be missing, and corrections.txt is always the last to appear.
+- `save` refuses to replace its own input, or a copy of it, and leaves the folder alone if the input
+  can't be read. If it's interrupted, some pages may be missing, and corrections.txt is always the
+  last to appear.

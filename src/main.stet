@@ -6,7 +6,7 @@ import ./corrections { Correction, corrections_page }
 import ./crossword { Crossword, read_crossword }
 import ./pages { blank_page, solution_page }
 import ./proofread { proofread }
-import ./saving { InputInTheWay, Pages, save_pages }
+import ./saving { Input, InputInTheWay, Pages, save_pages }
 
 // Proofreads a crossword. FILE holds its filled grid and its clues, and - is standard input.
 type Command =
@@ -33,28 +33,29 @@ NotUtf8 is Shown {
   fn text(self) -> Text { "the file isn't UTF-8 text" }
 }
 
-fn load(file: cli.FileOrDash) -> Crossword {
+fn load(file: cli.FileOrDash) -> (Input, Crossword) {
   contents = io.reader_or_stdin(file.path()).read_all()
-  read_crossword(contents.utf8() else fail NotUtf8 {})
+  crossword = read_crossword(contents.utf8() else fail NotUtf8 {})
+  (Input { path: file.path(), contents }, crossword)
 }
 
 fn report(exit_code: u8, message: Str) -> u8 {
   io.report(exit_code, "crossproof: {system.unquoted_line(message)}")
 }
 
-fn deliver(command: Command, crossword: Crossword, corrections: [Correction]) {
+fn deliver(command: Command, input: Input, crossword: Crossword, corrections: [Correction]) {
   match command {
     :check(_) => print(corrections_page(corrections))
     :blank(_) => print(blank_page(crossword))
     :solution(_) => print(solution_page(crossword))
-    :save(file, options) => {
+    :save(_, options) => {
       pages = Pages {
         blank: blank_page(crossword),
         solution: solution_page(crossword),
         corrections: corrections_page(corrections),
       }
 
-      save_pages(pages, options.out.path(), file.path())
+      save_pages(pages, options.out.path(), input)
     }
   }
 }
@@ -67,9 +68,9 @@ fn main() -> u8 {
     :check(named) | :blank(named) | :solution(named) | :save(named, _) => named
   }
 
-  crossword = load(file) catch e { return report(exit_bad_input, "{e}") }
+  (input, crossword) = load(file) catch e { return report(exit_bad_input, "{e}") }
   corrections = proofread(crossword)
-  deliver(command, crossword, corrections) catch e {
+  deliver(command, input, crossword, corrections) catch e {
     return match e {
       InputInTheWay(reason) => report(exit_bad_input, "{reason}")
       io.Error(reason) => report(exit_output_lost, "the output is incomplete: {reason}")

@@ -3,6 +3,9 @@ import io
 
 pub data Pages { blank: Text, solution: Text, corrections: Text }
 
+// What the pages were made from. Standard input has no path.
+pub data Input { path: Path?, contents: List<u8> }
+
 pub type InputInTheWay { name: Text }
 
 pub InputInTheWay is Shown {
@@ -10,8 +13,8 @@ pub InputInTheWay is Shown {
 }
 
 // However this is interrupted, the folder never mixes the pages of two runs, and it only has the
-// corrections if it has the other two. `input` is none for standard input.
-pub fn save_pages(pages: Pages, folder: Path, input: Path?) {
+// corrections if it has the other two.
+pub fn save_pages(pages: Pages, folder: Path, input: Input) {
   files = [
     ("blank.txt", pages.blank[..]),
     ("solution.txt", pages.solution[..]),
@@ -21,11 +24,16 @@ pub fn save_pages(pages: Pages, folder: Path, input: Path?) {
   io.make_folders(folder)
   _lock = io.lock("{folder}/")
   for (name, _) in files {
-    if input is some(path) and io.is_same_file(path, "{folder}/{name}") {
-      fail InputInTheWay { name }
-    }
+    if input.may_be("{folder}/{name}") { fail InputInTheWay { name } }
   }
 
   for (name, _) in reverse files { io.remove("{folder}/{name}") }
   for (name, page) in files { io.save("{folder}/{name}", page) }
+}
+
+// A pipe doesn't say where it came from, so any file with the same contents may be the input.
+fn Input.may_be(self, file: Path) -> Bool {
+  if @path is some(path) and io.is_same_file(path, file) { return true }
+  found = io.stat(file) else return false
+  found.kind == :file and found.size == @contents.size and io.read(file) == @contents
 }

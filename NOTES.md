@@ -12,10 +12,24 @@
   report it.
 - **Is a bare number in a clue a reference,** as in "Friend of 12"? It can't be told from "Catch 22",
   so it isn't checked. Nor is the 12 of "12, 5 down", since it might be "In 1966, 5 down".
+- **Does the desk see other ways of referring?** `12-A`, `12 A`, `12—Down`, `Down 12`, "see 12 for
+  details" and a reference in a title aren't checked, so they pass even if there's no 12.
+- **Is "See clue 5" a `See` line?** It could be a cryptic clue, and so could "See 5?", so each counts
+  as its entry's real clue. In a puzzle with no lengths, that can hide a missing one.
+- **Should a clue that only names an entry be enough for its `See` line?** "With 5-Down, …" can't be
+  told from "Pet in 5 down", so "5 See 1" passes after either.
 - **Is "3D" a reference?** We take `2D` and `3D` for words, except after "see" or before "'s", so they
   aren't checked. Any other, such as `12A` or `4D`, is a reference, and "Seat 12A" needs a backslash.
 - **Does a clue that spells out its own answer "reveal a solution letter"?** We say that it does. It's
   reported, and the blank puzzle leaves out its text.
+- **May a clue have an answer that isn't all of its own?** Short words are bound to turn up, so we
+  allow it, except in capitals for an entry that the clue names. So these are printed: "1,2 Night
+  sentry" for NIGHT GUARD, "With 3-Across, carpet" for CAR and PET, and "Single: ONE" under a wrong
+  number. Should any answer in capitals be withheld, at the cost of a backslash before "BBC"?
+- **Should "two words" be counted?** Papers differ on whether a hyphen makes two, so
+  `(7, three words)` passes for LATE TEA.
+- **Is ß the same as SS,** Œ as OE, and Ø as O? We compare one letter to a square and only drop
+  accents, so `= Straße` is reported for STRASSE, and "Straße" in its clue isn't withheld.
 - **When does the heading reveal an answer?** A title often hints at the theme, and any sentence may
   share a short word with the grid. So we only count an answer if its line also has the entry's
   number, or if a `Note:` puts it in capitals. "Note: The middle row is trade" isn't caught.
@@ -57,8 +71,9 @@
 - A `See` line may also lead to a clue that only names its entry, as "With 5-Down, …" does, unless the
   entry is part of a linked answer. If that clue states a length, it's for its own entry, and the
   `See` line has to state one too.
-- A clue may not refer to its own number. A `See` line may, as in `5 See 1,5`. Its first number is
-  where it leads, and the others only have to be in the grid.
+- A clue may not refer to the number that it's listed under, but may to a later part of its answer.
+  A `See` line may name itself, as in `5 See 1,5`. Its first number is where it leads, and the others
+  only have to be in the grid.
 - A number isn't a reference if it begins with 0, or is part of something like `B12`, `B-52`, `£5`,
   `2-1`, `2.5`, `1,000` or `50%`.
 - A clue's length is its last one in parentheses, or failing that, in square brackets. A number from

@@ -10,9 +10,9 @@ import ./heading { HeadingLine }
 import ./layout { Direction }
 import ./numbering { Label }
 import ./rules {
-  Entries, an_entry_has_one_clue, no_see_line_leads_astray, fits, has_length_it_needs,
-  has_right_length, is_answered, is_covered, is_in_grid, is_listed, is_sound, is_sound_clue,
-  is_sound_grid, is_sound_heading, is_well_placed, leads_to_a_clue, leads_to_its_own_clue,
+  Entries, an_entry_has_one_clue, fits, has_length_it_needs, has_right_length, is_answered,
+  is_covered, is_in_grid, is_listed, is_sound, is_sound_clue, is_sound_grid, is_sound_heading,
+  is_well_placed, leads_to_a_clue, leads_to_its_own_clue, no_see_line_leads_astray,
   states_all_lengths_or_none,
 }
 

@@ -247,3 +247,30 @@ test "a note's leak and a missing entry stop the puzzle, and the leak isn't save
         .replace("See 1 across", "See 1 across, 99 down")
   })
 }
+
+// The grid of blocked.txt with other clues, which start on line 8.
+fn blocked_with(across: [Str], down: [Str]) -> Text {
+  grid = "NIGHT\nO#U#R\nTRADE\nE#R#A\nSIDED"
+  "Grid:\n{grid}\nAcross:\n{across.join("\n")}\nDown:\n{down.join("\n")}\n"
+}
+
+fn expect_corrections(file: Str, page: Str) {
+  with_tool(() => {
+    expect run_command("check -", input: file) == CommandResult { exit_code: 1, stdout: "{page}\n" }
+  })
+}
+
+test "an answer in capitals is reported, though the clue doesn't name its entry" with scenarios {
+  file = blocked_with(
+    ["1,2 Sentry after dark (5,5)", "4 Allied (5)", "5 Buy and sell: TRADE (5)"],
+    ["1 Jottings on TRADE and TREAD (5)", "2 See 1 across", "3 Step of a NIGHTGUARD (5)"],
+  )
+  expected = """
+    line 10, 5 across: the clue spells out the answer to 4 across, so the blank puzzle withholds it
+    line 12, 1 down: the clue spells out the answer to 3 down, so the blank puzzle withholds it
+    line 14, 3 down: the clue spells out the answer to 1 across, so the blank puzzle withholds it
+    3 corrections.
+    """
+
+  expect_corrections(file, expected)
+}

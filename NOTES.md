@@ -23,9 +23,8 @@
 - **Does a clue that spells out its own answer "reveal a solution letter"?** We say that it does. It's
   reported, and the blank puzzle leaves out its text.
 - **May a clue have an answer that isn't all of its own?** Short words are bound to turn up, so we
-  allow it, except in capitals for an entry that the clue names. So these are printed: "1,2 Night
-  sentry" for NIGHT GUARD, "With 3-Across, carpet" for CAR and PET, and "Single: ONE" under a wrong
-  number. Should any answer in capitals be withheld, at the cost of a backslash before "BBC"?
+  allow it, except in capitals. So these are printed: "1,2 Night sentry" for NIGHT GUARD, and "With
+  3-Across, carpet" for CAR and PET.
 - **Should "two words" be counted?** Papers differ on whether a hyphen makes two, so
   `(7, three words)` passes for LATE TEA.
 - **Is ß the same as SS,** Œ as OE, and Ø as O? We compare one letter to a square and only drop
@@ -45,7 +44,10 @@
 6. The blank puzzle never reveals a solution letter.
 7. The solution matches the blank puzzle: the same squares, bars and numbers, with the setter's
    letters.
-8. A puzzle that breaks none of the rules on this page passes.
+8. No real clue on the blank puzzle spells out an answer in capitals, unless a backslash allows it.
+9. A puzzle never passes while one of its clues is withheld.
+10. A 500 by 500 grid with 250,000 clues takes a few seconds at most.
+11. A puzzle that breaks none of the rules on this page passes.
 
 ## Other rules that a user would notice
 - Each list of clues has to be in rising order, and each clue needs some wording.
@@ -60,9 +62,12 @@
   While one of its entries is missing or has a `?`, only the written answer is looked for.
 - A heading line that gives an answer away is printed as `[withheld]` in the blank puzzle, and in full
   in the solution. References are checked in a `Note:`, but not in a title or a setter's name.
-- A clue may spell out another entry's answer, unless it also refers to that entry and has the answer
-  in capitals. Then it's reported and withheld. That goes for the whole of a linked answer that the
-  entry is in, and for one entry of the clue's own linked answer.
+- A clue is also reported and withheld if it spells out, in capitals, what the grid has for any entry
+  or linked answer. Another entry's answer in small letters is fair, and so is one that's all digits.
+- That correction names one entry: the first that the clue refers to and has in capitals, alone or
+  with its linked answer. Failing that, there's none if the clue spells out its own answer. Otherwise
+  it's the first of the clue's own entries that's in capitals, or else the lowest-numbered answer
+  that's given away, across before down. A whole linked answer goes by its first entry.
 - A note in a length, as in `(7, two words)`, is checked like wording. A withheld clue loses such a
   length, and keeps a plain one.
 - A linked answer's words may break anywhere, and not only where its entries end.

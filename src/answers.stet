@@ -4,6 +4,7 @@ import ./clue { Clue }
 import ./corrections { ClueFault }
 import ./grid { Grid, is_letter_or_digit, unfilled }
 import ./heading { HeadingLine }
+import ./lexicon { Lexicon, Prefix, no_letters }
 import ./numbering { Label }
 import ./tokens { tokenize }
 
@@ -49,38 +50,84 @@ pub fn gives_away_answer(clue: Clue, grid: Grid) -> Bool {
   spells_out_answer(words_of(clue.words), clue, grid, :any_case)
 }
 
-// For each entry that's part of a linked answer, all of that answer's entries.
-pub type Links = Map<Label, Frozen<List<Label>>>
-
-pub fn links_in(clues: [Clue]) -> Links {
-  var links = Links()
-  for clue in clues {
-    if clue.see is not none or clue.entries.size == 1 { continue }
-    parts = Frozen.of(clue.entries)
-    for part in clue.entries { links[part] = parts }
-  }
-
-  links
+// What each clue is searched for. It's worked out once for a puzzle.
+pub type Answers {
+  links: Map<Label, Frozen<List<Label>>>,  // For each entry of a linked answer, all of its entries.
+  lexicon: Lexicon,  // Every entry and linked answer that can be written in capitals.
 }
 
-// Returns an entry that the clue links or refers to, and whose answer it has in capitals. In small
-// letters, that would be the "Down" of "With 5-Down" whenever the answer is DOWN.
-pub fn given_away_entry(clue: Clue, grid: Grid, links: Links) -> Label? {
+pub fn answers_in(grid: Grid, clues: [Clue]) -> Answers {
+  var answers = Answers { links: Map(), lexicon: Lexicon() }
+  for label, _ in grid.numbering.entries { answers.add([label], grid) }
+  for clue in clues {
+    if clue.see is not none or clue.entries.size == 1 { continue }
+    answers.add(clue.entries, grid)
+    parts = Frozen.of(clue.entries)
+    for part in clue.entries { answers.links[part] = parts }
+  }
+
+  answers
+}
+
+fn Answers.add(edit self, entries: [Label], grid: Grid) {
+  if grid_answer(entries, grid) is some(answer) and can_be_in_capitals(answer.char_list()) {
+    @lexicon.add(answer, entries[0])
+  }
+}
+
+// Returns an entry that the clue gives away, apart from spelling out the whole of its own answer.
+pub fn given_away_entry(clue: Clue, grid: Grid, answers: Answers) -> Label? {
   words = words_of(clue.words)
+  found = answers_in_capitals(words, answers.lexicon)
+  if found.is_empty() { return none }
+
+  // An entry that the clue refers to is reported even if the clue has its own answer too.
   for label in clue.references {
     if spells_out_entries(words, [label], grid, :capitals)
-        or (links.get(label) is some(parts) and spells_out_entries(words, parts, grid, :capitals)) {
+        or (answers.links.get(label) is some(parts)
+          and spells_out_entries(words, parts, grid, :capitals)) {
       return label
     }
   }
 
   // The whole of the clue's own answer has a correction of its own.
-  if clue.entries.size == 1 or gives_away_answer(clue, grid) { return none }
-  clue.entries.filter(part => spells_out_entries(words, [part], grid, :capitals)).first()
+  if gives_away_answer(clue, grid) { return none }
+  own_parts = clue.entries.filter(part => spells_out_entries(words, [part], grid, :capitals))
+  own_parts.first() else found.min_by(label => label.sort_key())
 }
 
-pub fn is_withheld(clue: Clue, grid: Grid, links: Links) -> Bool {
-  gives_away_answer(clue, grid) or given_away_entry(clue, grid, links) is not none
+pub fn is_withheld(clue: Clue, grid: Grid, answers: Answers) -> Bool {
+  gives_away_answer(clue, grid) or given_away_entry(clue, grid, answers) is not none
+}
+
+// This is `is_spelled_out` in capitals, for all of the answers at once.
+fn answers_in_capitals(words: [Word], lexicon: Lexicon) -> List<Label> {
+  var found = Set<Label>()
+
+  // What the latest words spell, from each of them that could begin an answer.
+  var prefixes = List<Prefix>()
+  for word in words {
+    if word.has_small_letters {
+      prefixes.clear()
+      continue
+    }
+
+    prefixes.push(no_letters)
+    for at, letter in word.letters {
+      plain = without_accent(letter)
+      var longer = prefixes.filter_map(prefix => lexicon.after(prefix, letter))
+      if plain != letter {
+        longer += prefixes.filter_map(prefix => lexicon.after(prefix, plain))
+      }
+
+      prefixes = longer
+      if at + 1 == word.stem_size or at + 1 == word.letters.size {
+        found.extend(prefixes.filter_map(prefix => lexicon.label_of(prefix)))
+      }
+    }
+  }
+
+  found.keys()
 }
 
 // Returns an entry whose answer this line spells out. Any sentence is likely to share a short word
@@ -128,11 +175,7 @@ fn spells_out_entries(words: [Word], entries: [Label], grid: Grid, case: Case) -
 }
 
 fn is_spelled_out(answer: [Char], words: [Word], case: Case) -> Bool {
-  // It takes two squares to make an answer, which leaves out "A" and "I", and 12 has no capitals.
-  if case == :capitals and (answer.size < 2 or not answer.any(char => unicode.is_upper(char))) {
-    return false
-  }
-
+  if case == :capitals and not can_be_in_capitals(answer) { return false }
   for first in 0..words.size {
     var matched = 0
     for word in words[first..] {
@@ -146,6 +189,11 @@ fn is_spelled_out(answer: [Char], words: [Word], case: Case) -> Bool {
   }
 
   false
+}
+
+// It takes two squares to make an answer, which leaves out "A" and "I", and 12 has no capitals.
+fn can_be_in_capitals(answer: [Char]) -> Bool {
+  answer.size >= 2 and answer.any(char => unicode.is_upper(char))
 }
 
 // Returns none if an entry or a letter is missing, which has its own correction.
@@ -173,10 +221,12 @@ fn word_sizes(answer: Str) -> List<Int> {
 fn spells(written: [Char], in_grid: [Char]) -> Bool {
   if written.size != in_grid.size { return false }
   for at, letter in written {
-    if letter != in_grid[at] and unicode.nfd("{letter}").char_list()[0] != in_grid[at] {
-      return false
-    }
+    if letter != in_grid[at] and without_accent(letter) != in_grid[at] { return false }
   }
 
   true
+}
+
+fn without_accent(letter: Char) -> Char {
+  if letter is 'A'..='Z' { letter } else { unicode.nfd("{letter}").char_list()[0] }
 }

@@ -100,6 +100,9 @@ fn entries_from(layout: Layout, numbered: [Position]) -> Map<Label, Entry> {
   entries
 }
 
+// Orders labels by number, with across before down.
+pub fn Label.sort_key(self) -> (Int, Bool) { (@number, @direction == :down) }
+
 pub Label is Shown {
   fn text(self) -> Text { "{@number} {@direction.name}" }
 }

@@ -1,5 +1,5 @@
 // The pages that go to print.
-import ./answers { Links, given_away_by, is_withheld, links_in }
+import ./answers { Answers, answers_in, given_away_by, is_withheld }
 import ./clue { Clue, Printed }
 import ./crossword { Crossword }
 import ./drawing { draw }
@@ -21,12 +21,12 @@ pub fn blank_page(crossword: Crossword) -> Text {
 }
 
 fn puzzle_of(crossword: Crossword) -> Puzzle {
-  links = links_in(crossword.clues)
+  answers = answers_in(crossword.grid, crossword.clues)
   Puzzle {
     heading: crossword.heading.map(line => safe_heading(line, crossword)),
     numbering: crossword.grid.numbering,
     clues: crossword.clues.map(
-      clue => (clue.label().direction, safe_to_print(clue, crossword.grid, links))
+      clue => (clue.label().direction, safe_to_print(clue, crossword.grid, answers))
     ),
   }
 }
@@ -35,8 +35,8 @@ fn safe_heading(line: HeadingLine, crossword: Crossword) -> Text {
   if given_away_by(line, crossword.grid, crossword.clues) is none { line.printed } else { withheld }
 }
 
-fn safe_to_print(clue: Clue, grid: Grid, links: Links) -> Printed {
-  if not is_withheld(clue, grid, links) { return clue.printed }
+fn safe_to_print(clue: Clue, grid: Grid, answers: Answers) -> Printed {
+  if not is_withheld(clue, grid, answers) { return clue.printed }
 
   // The answer may be in the length's note.
   length = if clue.length?.has_note == true { "" } else { clue.printed.length[..] }
@@ -55,8 +55,8 @@ pub proof fn blank_page_ignores_the_solution(a: Crossword, b: Crossword) {
   }
 
   require every at in 0..a.clues.size {
-    is_hidden = is_withheld(a.clues[at], a.grid, links_in(a.clues))
-    is_hidden == is_withheld(b.clues[at], b.grid, links_in(b.clues))
+    is_hidden = is_withheld(a.clues[at], a.grid, answers_in(a.grid, a.clues))
+    is_hidden == is_withheld(b.clues[at], b.grid, answers_in(b.grid, b.clues))
       and looks_the_same(a.clues[at], b.clues[at], is_hidden)
   }
 

@@ -121,6 +121,8 @@ const places = [
   ("Title: Tea", "1 Try @ here (5)"),
   ("Title: Tea", "1 Wording (5, two words: @)"),
   ("Title: Tea", "2 Like 1 across, @ (2)"),
+  ("Title: Tea", "2 Try @ here (2)"),
+  ("Title: Tea", "2 Wording (2, two words: @)"),
   ("Note: Try @ here", "1 Wording"),
   ("Title: No. 1 is @", "1 Wording"),
 ]

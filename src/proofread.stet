@@ -1,6 +1,6 @@
 // Checks the clues against the grid.
 import ./answers {
-  Links, answer_fault, given_away_by, given_away_entry, gives_away_answer, links_in,
+  Answers, answer_fault, answers_in, given_away_by, given_away_entry, gives_away_answer,
 }
 import ./clue { Clue }
 import ./corrections { ClueFault, Correction, GridFault }
@@ -166,19 +166,20 @@ fn record_answer(clue: Clue, edit answered_on: Map<Label, Int>) -> List<Correcti
 }
 
 fn faulty_clues(grid: Grid, clues: [Clue]) -> List<Correction> {
-  claim result.is_empty() == every clue in clues { is_sound_clue(clue, grid, links_in(clues)) }
+  claim result.is_empty()
+    == every clue in clues { is_sound_clue(clue, grid, answers_in(grid, clues)) }
 
-  links = links_in(clues)
+  answers = answers_in(grid, clues)
   var corrections = List<Correction>()
   for clue in clues {
-    corrections += faults_in(clue, grid, links).map(fault => correction_to(clue, fault))
+    corrections += faults_in(clue, grid, answers).map(fault => correction_to(clue, fault))
   }
 
   corrections
 }
 
-fn faults_in(clue: Clue, grid: Grid, links: Links) -> List<ClueFault> {
-  claim result.is_empty() == is_sound_clue(clue, grid, links)
+fn faults_in(clue: Clue, grid: Grid, answers: Answers) -> List<ClueFault> {
+  claim result.is_empty() == is_sound_clue(clue, grid, answers)
 
   entries = grid.numbering.entries
   var faults = clue.entries
@@ -194,7 +195,7 @@ fn faults_in(clue: Clue, grid: Grid, links: Links) -> List<ClueFault> {
   if clue.see is none and clue.references.has(clue.label()) { faults.push(:self_reference) }
   if answer_fault(clue, grid) is some(fault) { faults.push(fault) }
   if gives_away_answer(clue, grid) { faults.push(:gives_away_answer) }
-  if given_away_entry(clue, grid, links) is some(label) { faults.push(:gives_away_entry(label)) }
+  if given_away_entry(clue, grid, answers) is some(label) { faults.push(:gives_away_entry(label)) }
   faults
 }
 

@@ -213,13 +213,27 @@ test "a clue doesn't spell out its own answer" {
     .is_empty()
 }
 
-test "a clue doesn't spell out, in capitals, an entry that it refers to" {
-  expect corrections_to("1 Pet in 3 across, a ROW\n3 Line") == [
+test "a clue doesn't spell out, in capitals, another entry" {
+  wording = each("Pet in 3 across, a ROW", "Pet in a ROW", "Pet in 1 down, a ROW")
+  expect corrections_to("1 {wording}\n3 Line") == [
     "line 6, 1 across: the clue spells out the answer to 3 across, so the blank puzzle withholds it",
   ]
-  expect corrections_to(
-    "1 {each("Pet in a ROW", "Pet in 1 down, a ROW", "Row of 3 across")}\n3 Line"
-  ).is_empty()
+  expect corrections_to("1 Row of 3 across\n3 Line").is_empty()
+}
+
+test "an entry that a clue refers to is reported before a lower one, and beside its own answer" {
+  withheld = "so the blank puzzle withholds it"
+  referred_to = "line 6, 1 across: the clue spells out the answer to 3 across, {withheld}"
+  expect corrections_to("1 CAR in 3 across, a ROW\n3 Line") == [referred_to]
+  expect corrections_to("1 Cat in 3 across, a ROW\n3 Line")
+    == ["line 6, 1 across: the clue spells out its own answer, {withheld}", referred_to]
+}
+
+test "a number, an unfinished entry and a See line's entries together aren't answers in capitals" {
+  expect corrections_to("1 Year\n2 Cup of 1966", "", "1966#WON").is_empty()
+  expect corrections_to("1 Pet\n2 A CT or C?T", "", "C?T#SCAN")
+    == ["grid: row 1, column 2 has no letter"]
+  expect corrections_to("1,3,2 Phrase\n3,2 See 1", "1 Motor for a ROWTOW").is_empty()
 }
 
 test "a clue doesn't spell out, in capitals, a linked answer that it names, or a part of its own" {

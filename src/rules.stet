@@ -1,5 +1,5 @@
 // What it means for a crossword to be sound. The proofreader's claims are stated in these terms.
-import ./answers { Links, answer_fault, given_away_by, is_withheld, links_in }
+import ./answers { Answers, answer_fault, answers_in, given_away_by, is_withheld }
 import ./clue { Clue }
 import ./crossword { Crossword }
 import ./grid { Grid }
@@ -16,7 +16,7 @@ pub spec fn is_sound(crossword: Crossword) -> Bool {
     and is_sound_grid(grid)
     and (every line in crossword.heading { is_sound_heading(line, grid, clues) })
     and (every label, _ in grid.numbering.entries { is_covered(label, clues) })
-    and (every clue in clues { is_sound_clue(clue, grid, links_in(clues)) })
+    and (every clue in clues { is_sound_clue(clue, grid, answers_in(grid, clues)) })
     and (every clue in clues { leads_to_a_clue(clue, clues) })
     and (every clue in clues { has_length_it_needs(clue, clues) })
     and is_well_placed(clues)
@@ -40,12 +40,12 @@ pub spec fn is_sound_heading(line: HeadingLine, grid: Grid, clues: [Clue]) -> Bo
   is_in_grid(line.references, grid.numbering.entries) and given_away_by(line, grid, clues) is none
 }
 
-pub spec fn is_sound_clue(clue: Clue, grid: Grid, links: Links) -> Bool {
+pub spec fn is_sound_clue(clue: Clue, grid: Grid, answers: Answers) -> Bool {
   fits(clue, grid.numbering.entries)
     and not clue.printed.wording.is_empty()
     and (clue.see is not none or not clue.references.has(clue.entries[0]))
     and answer_fault(clue, grid) is none
-    and not is_withheld(clue, grid, links)
+    and not is_withheld(clue, grid, answers)
 }
 
 // Each list rises, no entry is listed twice, and no entry is in two answers or twice in one.

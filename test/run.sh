@@ -14,6 +14,13 @@ expect_line() {
   grep -qxF -- "$2" "$1" || { echo "expected '$2' in $1"; exit 1; }
 }
 
+expect_no_letters() {
+  if grep -q '[QZXJ]' "$1"; then
+    echo "$1 has a letter of the solution"
+    exit 1
+  fi
+}
+
 printf 'Grid:\nQZ|X\nAcross:\n1 Wording (2) = QZ\nDown:\n' > small.txt
 expect_exit 1 "$PROGRAM" check - < small.txt
 expect_line out "grid: row 1, column 3 isn't part of any entry"
@@ -61,10 +68,7 @@ expect_exit 0 "$PROGRAM" save large.txt --out pages/today
 expect_line pages/today/corrections.txt 'No corrections.'
 expect_line pages/today/blank.txt '187500 See 187249'
 expect_line pages/today/solution.txt '187500 XJ'
-if grep -q '[QZXJ]' pages/today/blank.txt; then
-  echo "the blank puzzle has a letter of the solution"
-  exit 1
-fi
+expect_no_letters pages/today/blank.txt
 
 sed 's/(2,2)/(2,3)/' large.txt > faulty.txt
 expect_exit 1 "$PROGRAM" check faulty.txt
@@ -74,3 +78,11 @@ expect_line out '62,500 corrections.'
 { echo 'Note: For the BBC, we used ZJ'; cat large.txt; } > noted.txt
 expect_exit 1 "$PROGRAM" blank noted.txt
 expect_line out '[withheld]'
+
+# Each down clue's capitals are looked for among all of the answers.
+sed 's/Like 1 across/On the BBC/' large.txt > fair.txt
+expect_exit 0 "$PROGRAM" blank fair.txt
+sed 's/Like 1 across/On the XJ/' large.txt > leaky.txt
+expect_exit 1 "$PROGRAM" save leaky.txt --out pages/leaky
+expect_line pages/leaky/corrections.txt '125,000 corrections.'
+expect_no_letters pages/leaky/blank.txt

@@ -274,3 +274,43 @@ test "an answer in capitals is reported, though the clue doesn't name its entry"
 
   expect_corrections(file, expected)
 }
+
+test "half of a linked answer is reported, unless another rule withholds the clue" with scenarios {
+  file = blocked_with(
+    ["1,2 Guard after dark (5,5)", "4 Trade in NOTES (5)", "5 Allied (5)"],
+    ["1 Jottings (5)", "2 See 1 across", "3 Step (5)"],
+  )
+  expected = """
+    line 8, 1 across: the clue spells out the answer to 2 down, so the blank puzzle withholds it
+    line 9, 4 across: the clue spells out its own answer, so the blank puzzle withholds it
+    2 corrections.
+    """
+
+  expect_corrections(file, expected)
+}
+
+test "the blank puzzle withholds just the clues that give an answer away" with scenarios {
+  file = blocked_with(
+    ["1,2 Night sentry (5,5)", "4 Business at night for the BBC (5)", "5 Buy and sell: TRADE (5)"],
+    ["1 Jottings of a KNIGHT (5)", "2 See 1 across", `3 Step taken by a \GUARD (5)`],
+  )
+  lists = """
+    1,2 [withheld] (5,5)
+    4 Business at night for the BBC (5)
+    5 [withheld] (5)
+
+    Down
+    1 Jottings of a KNIGHT (5)
+    2 See 1 across
+    3 Step taken by a GUARD (5)
+    """
+
+  (picture, _) = blocked_blank.trim_prefix("Night Shift\nSet by Owl\n\n").cut_text("Across\n")
+  with_tool(() => {
+    expect run_command("blank -", input: file) == CommandResult {
+      exit_code: 1,
+      stdout: "{picture}Across\n{lists}\n",
+      stderr: "crossproof: not ready to publish: 2 corrections to make\n",
+    }
+  })
+}

@@ -112,15 +112,45 @@ fn Fill.expect_verdict(self, across: [Text], down: [Text], given_away: Text?) {
 
 test "a clue is withheld just when it has its own answer, or any answer in capitals" (
   fill: Fill,
-  phrases: Phrases,
+  slots: Slots?,
+  others: Phrases,
   has_wrong_number: Bool,
 ) {
   linked = [Slot.four_down, :one_across]
-  wording = fill.wording(phrases, linked)
-  has_own = not has_wrong_number and has_answer(unicode.upper(wording), fill.answer([:five_across]))
-  fill.expect_verdict(
-    ["{if has_wrong_number { 9 } else { 5 }} {wording}"],
-    ["4,1 across: Wording"],
-    if has_own { "its own answer" } else { answer_to_lowest(fill.in_capitals(wording, linked)) },
-  )
+  own = fill.answer([:five_across])
+  for style in Style.all {
+    wording = fill.wording(others + [Phrase { slots, style }], linked)
+    has_own = not has_wrong_number and has_answer(unicode.upper(wording), own)
+    fill.expect_verdict(
+      ["{if has_wrong_number { 9 } else { 5 }} {wording}"],
+      ["4,1 across: Wording"],
+      if has_own { "its own answer" } else { answer_to_lowest(fill.in_capitals(wording, linked)) },
+    )
+  }
+}
+
+fn Fill.given_away_by_linked_clue(self, wording: Str, linked: [Slot]) -> Text? {
+  in_any_case = unicode.upper(wording)
+  if has_answer(in_any_case, @answer(linked)) { return "its own answer" }
+  if linked.first_where(slot => has_answer(wording, @answer([slot]))) is some(slot) {
+    return "the answer to {slot.label}"
+  }
+
+  long_parts = linked.filter(slot => slot.squares >= 4 and has_answer(in_any_case, @answer([slot])))
+  answer_to_lowest(long_parts + @in_capitals(wording, linked))
+}
+
+test "a linked clue is also withheld just when it has a long entry of its own, in any case" (
+  fill: Fill,
+  others: Phrases,
+  later_parts: Slots,
+) {
+  linked = Set.of([Slot.six_across] + later_parts).keys()
+  for part in linked {
+    for style in Style.all {
+      wording = fill.wording([Phrase { slots: [part], style }] + others, linked)
+      clue = "{linked.map(slot => slot.label).join(", ")}: {wording}"
+      fill.expect_verdict([clue], [], fill.given_away_by_linked_clue(wording, linked))
+    }
+  }
 }

@@ -23,8 +23,10 @@
 - **Does a clue that spells out its own answer "reveal a solution letter"?** We say that it does. It's
   reported, and the blank puzzle leaves out its text.
 - **May a clue have an answer that isn't all of its own?** Short words are bound to turn up, so we
-  allow it, except in capitals. So these are printed: "1,2 Night sentry" for NIGHT GUARD, and "With
-  3-Across, carpet" for CAR and PET.
+  allow it, except in capitals. So "With 3-Across, carpet" is printed for CAR and PET.
+- **Which entry is named if a clue has one of its own in capitals, and a lower one too?** We count the
+  first as a rule of its own, which comes before "lowest-numbered". So "4,5 TRADE at NIGHT" names 4
+  across, and not 1 across.
 - **Should "two words" be counted?** Papers differ on whether a hyphen makes two, so
   `(7, three words)` passes for LATE TEA.
 - **Is ß the same as SS,** Œ as OE, and Ø as O? We compare one letter to a square and only drop
@@ -64,6 +66,7 @@
   in the solution. References are checked in a `Note:`, but not in a title or a setter's name.
 - A clue is also reported and withheld if it spells out, in capitals, what the grid has for any entry
   or linked answer. Another entry's answer in small letters is fair, and so is one that's all digits.
+  An entry of the clue's own linked answer counts in any case, if it has four or more squares.
 - That correction names one entry: the first that the clue refers to and has in capitals, alone or
   with its linked answer. Failing that, there's none if the clue spells out its own answer. Otherwise
   it's the first of the clue's own entries that's in capitals, or else the lowest-numbered answer

@@ -78,7 +78,7 @@ fn Answers.add(edit self, entries: [Label], grid: Grid) {
 // Returns an entry that the clue gives away, apart from spelling out the whole of its own answer.
 pub fn given_away_entry(clue: Clue, grid: Grid, answers: Answers) -> Label? {
   words = words_of(clue.words)
-  found = answers_in_capitals(words, answers.lexicon)
+  found = answers_in_capitals(words, answers.lexicon) + long_parts_among(words, clue, grid)
   if found.is_empty() { return none }
 
   // An entry that the clue refers to is reported even if the clue has its own answer too.
@@ -98,6 +98,19 @@ pub fn given_away_entry(clue: Clue, grid: Grid, answers: Answers) -> Label? {
 
 pub fn is_withheld(clue: Clue, grid: Grid, answers: Answers) -> Bool {
   gives_away_answer(clue, grid) or given_away_entry(clue, grid, answers) is not none
+}
+
+// A shorter entry, such as THE, is bound to turn up in small letters.
+const long_part_squares = 4
+
+// Returns the long entries of the clue's linked answer that the words spell out.
+fn long_parts_among(words: [Word], clue: Clue, grid: Grid) -> List<Label> {
+  if clue.entries.size == 1 { return [] }
+  clue.entries.filter(part => {
+    grid.numbering.entries.get(part) is some(entry)
+      and entry.length >= long_part_squares
+      and spells_out_entries(words, [part], grid, :any_case)
+  })
 }
 
 // This is `is_spelled_out` in capitals, for all of the answers at once.

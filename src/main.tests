@@ -314,3 +314,16 @@ test "the blank puzzle withholds just the clues that give an answer away" with s
     }
   })
 }
+
+test "an answer that's linked in the wording is reported as the clue's own" with scenarios {
+  file = blocked_with(
+    ["1 With 2-Down, nightguard", "4 Buy and sell", "5 Allied"],
+    ["1 Jottings", "2 See 1-Across", "3 Step"],
+  )
+  expected = """
+    line 8, 1 across: the clue spells out its own answer, so the blank puzzle withholds it
+    1 correction.
+    """
+
+  expect_corrections(file, expected)
+}

@@ -154,3 +154,43 @@ test "a linked clue is also withheld just when it has a long entry of its own, i
     }
   }
 }
+
+type SeeLine = to_the_clue | elsewhere | missing
+type Named = List<Slot> where 1 <= it.size <= 4
+
+test "a clue's answer goes on through just the entries that it names and that lead back to it" (
+  fill: Fill,
+  is_linked: Bool,
+  named: Named,
+  see_lines: [SeeLine; 7],
+) {
+  own: List<Slot> = if is_linked { [:six_across, :two_down] } else { [:six_across] }
+  var across = List<Text>(), down = List<Text>()
+  for at, slot in Slot.all {
+    line = match see_lines[at] {
+      :to_the_clue => "{slot.label}: See 6-Across"
+      :elsewhere => "{slot.label}: See 5-Across"
+      :missing => ""
+    }
+
+    if slot.step == 1 { across.push(line) } else { down.push(line) }
+  }
+
+  var whole = own
+  for slot in named {
+    if see_lines[Int(slot)] == :to_the_clue { whole.push_unique(slot) }
+  }
+
+  numbers = own.map(slot => slot.label).join(", ")
+  names = named.map(slot => slot.label).join(" and ")
+  for slots in [whole, own, named, own + named, whole.reversed(), copy whole.last_items(1)] {
+    wording = "With {names}, {unicode.lower(fill.answer(slots))}"
+    given_away: Text? = if has_answer(unicode.upper(wording), fill.answer(whole)) {
+      "its own answer"
+    } else {
+      fill.given_away_by_linked_clue(wording, own)
+    }
+
+    fill.expect_verdict(across + ["{numbers}: {wording}"], down, given_away)
+  }
+}

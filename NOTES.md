@@ -22,8 +22,6 @@
   aren't checked. Any other, such as `12A` or `4D`, is a reference, and "Seat 12A" needs a backslash.
 - **Does a clue that spells out its own answer "reveal a solution letter"?** We say that it does. It's
   reported, and the blank puzzle leaves out its text.
-- **May a clue have an answer that isn't all of its own?** Short words are bound to turn up, so we
-  allow it, except in capitals. So "With 3-Across, carpet" is printed for CAR and PET.
 - **Which entry is named if a clue has one of its own in capitals, and a lower one too?** We count the
   first as a rule of its own, which comes before "lowest-numbered". So "4,5 TRADE at NIGHT" names 4
   across, and not 1 across.
@@ -62,6 +60,9 @@
 - A clue spells out its answer if the whole answer is one of its words, or several in a row, with or
   without `'s`. Its wording is then printed as `[withheld]`. An answer inside other words is fair.
   While one of its entries is missing or has a `?`, only the written answer is looked for.
+- A clue also spells out its answer if it has all of its own entries, followed by those that it only
+  names and whose `See` lines lead to it, each once, in the order named. No other rule takes those
+  entries as linked.
 - A heading line that gives an answer away is printed as `[withheld]` in the blank puzzle, and in full
   in the solution. References are checked in a `Note:`, but not in a title or a setter's name.
 - A clue is also reported and withheld if it spells out, in capitals, what the grid has for any entry

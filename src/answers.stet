@@ -46,24 +46,38 @@ fn words_of(texts: [Text]) -> List<Word> {
 
 // Whether the wording has the clue's whole answer as a word, or as several in a row. An answer
 // that's hidden inside other words is a fair cryptic clue.
-pub fn gives_away_answer(clue: Clue, grid: Grid) -> Bool {
-  spells_out_answer(words_of(clue.words), clue, grid, :any_case)
+pub fn gives_away_answer(clue: Clue, grid: Grid, answers: Answers) -> Bool {
+  words = words_of(clue.words)
+  spells_out_answer(words, clue, grid, :any_case)
+    or (linked_in_wording(clue, answers) is some(entries)
+      and spells_out_entries(words, entries, grid, :any_case))
+}
+
+// Returns all of the entries that a clue such as "With 5-Down, …" is for, if 5 down's "See" line
+// leads back to it. That can't be told from "Pet in 5 down", so no other rule takes it for a link.
+fn linked_in_wording(clue: Clue, answers: Answers) -> List<Label>? {
+  named = clue.references.filter(label => answers.see_lines.has((label, clue.label())))
+  if named.is_empty() { none } else { Set.of(clue.entries + named).keys() }
 }
 
 // What each clue is searched for. It's worked out once for a puzzle.
 pub type Answers {
   links: Map<Label, Frozen<List<Label>>>,  // For each entry of a linked answer, all of its entries.
   lexicon: Lexicon,  // Every entry and linked answer that can be written in capitals.
+  see_lines: Set<(Label, Label)>,  // Each entry that has a "See" line, and where that leads.
 }
 
 pub fn answers_in(grid: Grid, clues: [Clue]) -> Answers {
-  var answers = Answers { links: Map(), lexicon: Lexicon() }
+  var answers = Answers { links: Map(), lexicon: Lexicon(), see_lines: Set() }
   for label, _ in grid.numbering.entries { answers.add([label], grid) }
   for clue in clues {
-    if clue.see is not none or clue.entries.size == 1 { continue }
-    answers.add(clue.entries, grid)
-    parts = Frozen.of(clue.entries)
-    for part in clue.entries { answers.links[part] = parts }
+    if clue.see is some(target) {
+      for part in clue.entries { answers.see_lines.add((part, target)) }
+    } else if clue.entries.size > 1 {
+      answers.add(clue.entries, grid)
+      parts = Frozen.of(clue.entries)
+      for part in clue.entries { answers.links[part] = parts }
+    }
   }
 
   answers
@@ -91,13 +105,13 @@ pub fn given_away_entry(clue: Clue, grid: Grid, answers: Answers) -> Label? {
   }
 
   // The whole of the clue's own answer has a correction of its own.
-  if gives_away_answer(clue, grid) { return none }
+  if gives_away_answer(clue, grid, answers) { return none }
   own_parts = clue.entries.filter(part => spells_out_entries(words, [part], grid, :capitals))
   own_parts.first() else found.min_by(label => label.sort_key())
 }
 
 pub fn is_withheld(clue: Clue, grid: Grid, answers: Answers) -> Bool {
-  gives_away_answer(clue, grid) or given_away_entry(clue, grid, answers) is not none
+  gives_away_answer(clue, grid, answers) or given_away_entry(clue, grid, answers) is not none
 }
 
 // A shorter entry, such as THE, is bound to turn up in small letters.

@@ -194,7 +194,7 @@ fn faults_in(clue: Clue, grid: Grid, answers: Answers) -> List<ClueFault> {
   // "See 1,5" spells out the linked answer, so it may name the entry that it's listed under.
   if clue.see is none and clue.references.has(clue.label()) { faults.push(:self_reference) }
   if answer_fault(clue, grid) is some(fault) { faults.push(fault) }
-  if gives_away_answer(clue, grid) { faults.push(:gives_away_answer) }
+  if gives_away_answer(clue, grid, answers) { faults.push(:gives_away_answer) }
   if given_away_entry(clue, grid, answers) is some(label) { faults.push(:gives_away_entry(label)) }
   faults
 }

@@ -160,6 +160,12 @@ test "entries may be linked in the wording" {
     == ["line 7, 3 across: the clue states no length, though others do"]
 }
 
+test "entries that are linked in the wording are only one answer in their own clue" {
+  expect corrections_to("1 With 2-Down and 3-Across, cat tow-row\n3,2 See 1", "1 Motor")
+    == ["line 6, 1 across: the clue spells out its own answer, so the blank puzzle withholds it"]
+  expect corrections_to("1 With 3-Across, a phrase = CAT\n3 See 1", "1 A CATROW\n2 Pull").is_empty()
+}
+
 test "a written answer matches the grid" {
   expect corrections_to("1 Pet = {each("CAT", "cat", "C.A.T.", "Çà t")}\n3 Line").is_empty()
   expect corrections_to("1,2,3 Phrase = Cat tow-row", "1 Motor").is_empty()

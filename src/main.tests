@@ -327,3 +327,21 @@ test "an answer that's linked in the wording is reported as the clue's own" with
 
   expect_corrections(file, expected)
 }
+
+test "a wrong count of words is reported, if the answer is written with breaks" with scenarios {
+  file = blocked_with(
+    [
+      "1,2 Sentry after dark (10, three words) = NIGHT GUARD",
+      "4,1 down Business jottings (10, 3 wds.) = TRADE-NOTES",
+      "5,3 Allied step (10, three words) = SIDEDTREAD",
+    ],
+    ["1 See 4 across", "2 See 1 across", "3 See 5 across"],
+  )
+  expected = """
+    line 8, 1 across: the words of "NIGHT GUARD" are (5,5), which isn't what the clue says
+    line 9, 4 across: the words of "TRADE-NOTES" are (5,5), which isn't what the clue says
+    2 corrections.
+    """
+
+  expect_corrections(file, expected)
+}

@@ -255,37 +255,82 @@ type WordSizes = List<WordSize> where 1 <= it.size <= 3
 
 const word_breaks = [",", ", ", " ", "-", "\u{2010}", "\u{2011}", "–"]
 
-const length_notes = [
-  "",
-  " letters",
-  " hyphenated",
-  ", hyphenated",
-  ", two words",
-  " two words",
-  ", 2 words",
-  "; 3 wds.",
-  ", 2 hyphenated words",
-  ", 2-words",
-  ", 3 Latin words",
-  " letters, 2 words",
+// Each note, with the number of words that it says there are.
+const length_notes: List<(Text, Int?)> = [
+  ("", none),
+  (" letters", none),
+  (" hyphenated", none),
+  (", hyphenated", none),
+  (", hyphenated words", none),
+  (", three-letter words", none),
+  (`, in \three words`, none),
+  (", two words", 2),
+  (" two words", 2),
+  (", 2 words", 2),
+  ("; 3 wds.", 3),
+  (", THREE WDS", 3),
+  (", 1 wds.", 1),
+  (", 2 hyphenated words", 2),
+  (", 2-words", 2),
+  (", 3 Latin words", 3),
+  (", three Fr. words", 3),
+  (" letters, 2 words", 2),
+  (", two three-letter words", 2),
+  (", three 2 letter words", 3),
+  (", play on words; two words", 2),
+  (", two words, like 1 down", 2),
 ]
 
 test "however a length is written, it passes just when it fits the answer" (
   stated: WordSizes,
   actual: WordSizes,
-  picks: (u8, u8),
+  answer_breaks: [u8; 2],
+  length_break: u8,
 ) {
   words = actual.map(size => "Q".repeat(size))
   if actual.sum() < 2 { return }
-  answer = words.join(pick(word_breaks, picks.0))
-  sizes = stated.map(size => "{size}").join(pick(word_breaks, picks.1))
-  for note in length_notes {
-    // A total with a note doesn't say where the words break, and nor does a one-word answer.
-    has_no_breaks = actual.size == 1 or (stated.size == 1 and note != "")
-    is_right = stated == actual or (has_no_breaks and stated.sum() == actual.sum())
-    for length in ["({sizes}{note})", "[{sizes}{note}]"] {
-      expect corrections_to("1 Phrase {length} = {answer}", "", words.join("")).is_empty()
-        == is_right
+  var answer = copy words[0], fewest_words = 1
+  for at, word in words[1..] {
+    word_break = pick(word_breaks, answer_breaks[at])
+    answer.add("{word_break}{word}")
+    if word_break is "," | ", " | " " { fewest_words += 1 }
+  }
+
+  grid = "{words.join("")}\nZ{"#".repeat(actual.sum() - 1)}"
+  drawn = stated.map(size => Int(size))
+  right = actual.map(size => Int(size))
+  for sizes in [drawn, right, [right.sum()]] {
+    numbers = sizes.map(size => "{size}").join(pick(word_breaks, length_break))
+    for (note, count) in length_notes {
+      // A total with a note doesn't say where the words break, and nor does a one-word answer.
+      has_right_sizes = sizes == right or (sizes.size == 1 and note != "")
+      has_right_count = fewest_words <= (count else right.size) <= right.size
+      is_right =
+        sizes.sum() == right.sum() and (right.size == 1 or (has_right_sizes and has_right_count))
+      for length in ["({numbers}{note})", "[{numbers}{note}]"] {
+        expect corrections_to("1 Phrase {length} = {answer}", "1 Wording (2)", grid).size
+          == if is_right { 0 } else { 1 }
+      }
     }
   }
+}
+
+test "each count up to ten is compared, in digits or spelled out" {
+  for at, name in "two three four five six seven eight nine ten".words().list() {
+    for count in [name, "{at + 2}"] {
+      for size in 2..=11 {
+        clue = "1 Phrase ({size}, {count} words) = {"Q ".repeat(size)}"
+        expect corrections_to(clue, "", "Q".repeat(size)).is_empty() == (size == at + 2)
+      }
+    }
+  }
+}
+
+test "a count of words is only compared with an answer that has the right letters" {
+  clue = "1,3 Phrase (6, {each("0", "three", "99999999999999999999")} words)"
+  expect corrections_to(clue, down_with_lengths).is_empty()
+  expect corrections_to("{clue} = COT ROW", down_with_lengths)
+    == ["line 6, 1 across: the answer is given as \"COT ROW\", but the grid has CATROW"]
+  expect corrections_to("{clue} = CAT - ROW", down_with_lengths)
+    == ["line 6, 1 across: the words of \"CAT - ROW\" are (3,3), which isn't what the clue says"]
 }

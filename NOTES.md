@@ -25,8 +25,6 @@
 - **Which entry is named if a clue has one of its own in capitals, and a lower one too?** We count the
   first as a rule of its own, which comes before "lowest-numbered". So "4,5 TRADE at NIGHT" names 4
   across, and not 1 across.
-- **Should "two words" be counted?** Papers differ on whether a hyphen makes two, so
-  `(7, three words)` passes for LATE TEA.
 - **Is ß the same as SS,** Œ as OE, and Ø as O? We compare one letter to a square and only drop
   accents, so `= Straße` is reported for STRASSE, and "Straße" in its clue isn't withheld.
 - **When does the heading reveal an answer?** A title often hints at the theme, and any sentence may
@@ -89,7 +87,10 @@
   1500 to 2099 is a year, and not a length, and `(2 Latin words)` isn't one either.
 - A written answer may differ from the grid in case and punctuation, and may have accents that the
   grid leaves off. If it has several words, their sizes have to be the stated ones, but a hyphen and a
-  space count alike. A total with a note, as in `(7, two words)`, allows any breaks.
+  space count alike. A total with a note, as in `(7, two words)`, leaves their sizes open.
+- If a length's note counts "words" or "wds", in digits or as "two" to "ten", a written answer that has
+  any breaks has to have that many. Each hyphen may count as a break or not. A note's first count is
+  the one that's compared, and the number in "five-letter" or "2 down" isn't one.
 - Corrections come in this order: the grid's, each line's, and then the entries that have no clue.
 - `save` refuses to replace its own input, or a copy of it, and leaves the folder alone if the input
   can't be read. If it's interrupted, some pages may be missing, and corrections.txt is always the

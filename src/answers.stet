@@ -18,12 +18,14 @@ pub fn answer_fault(clue: Clue, grid: Grid) -> ClueFault? {
   // elsewhere.
   length = try clue.length
   stated = length.words.map(letters => Int(letters))
-  sizes = word_sizes(written)
-  if length.is_only_a_total() or sizes.size == 1 or sizes == stated or sizes.sum() != stated.sum() {
-    return none
-  }
+  sizes = word_sizes(written, hyphens_break: true)
+  if sizes.size == 1 or sizes.sum() != stated.sum() { return none }
 
-  :wrong_word_breaks(written, sizes)
+  // Papers differ on whether a hyphen makes two words.
+  fewest_words = word_sizes(written, hyphens_break: false).size
+  has_wrong_count = length.word_count is some(count) and not (fewest_words <= count <= sizes.size)
+  has_wrong_sizes = not length.is_only_a_total() and sizes != stated
+  if has_wrong_count or has_wrong_sizes { :wrong_word_breaks(written, sizes) } else { none }
 }
 
 // A word or a number of a clue or a heading. Its stem is what comes before any final 's.
@@ -234,10 +236,13 @@ fn letters_of(text: Str) -> List<Char> {
   text.char_list().filter(char => is_letter_or_digit(char)).map(char => unicode.upper_char(char))
 }
 
-fn word_sizes(answer: Str) -> List<Int> {
+fn word_sizes(answer: Str, hyphens_break: Bool) -> List<Int> {
   var sizes: List<Int> = [0]
   for token in tokenize(answer) {
-    if token.follows_space or token.is_dash() or token.is_one_of([","]) { sizes.push(0) }
+    if token.follows_space or (hyphens_break and token.is_dash()) or token.is_one_of([","]) {
+      sizes.push(0)
+    }
+
     sizes[sizes.size - 1] += letters_of(token.text).size
   }
 

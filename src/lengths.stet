@@ -1,8 +1,9 @@
 // Reads the length that a clue states, such as (5), (3,4), (3-4) or (7, two words).
 import ./tokens { Token }
 
-// `has_note` means that there's a note such as "two words" after the numbers.
-pub data StatedLength { words: List<u32>, has_note: Bool = false }
+// `has_note` means that there's a note such as "two words" after the numbers, and `word_count` is
+// how many words that note says there are.
+pub data StatedLength { words: List<u32>, has_note: Bool = false, word_count: Int? = none }
 
 // In (7, two words), the note stands in for the places where the words break.
 pub fn StatedLength.is_only_a_total(self) -> Bool { @has_note and @words.size == 1 }
@@ -61,7 +62,30 @@ fn read_length(inside: [Token]) -> StatedLength? {
     follows_apostrophe = token.is_one_of(["'", "’"])
   }
 
-  if words.is_empty() { none } else { StatedLength { words, has_note: note_start < inside.size } }
+  if words.is_empty() { return none }
+  note = inside[note_start..]
+  StatedLength { words, has_note: not note.is_empty(), word_count: read_word_count(note) }
+}
+
+// Reads the count in "two words", "3 Latin wds." or "two five-letter words".
+fn read_word_count(note: [Token]) -> Int? {
+  tokens = note.filter(token => not token.is_dash())
+  var count: Int? = none
+  for at, token in tokens {
+    if token.is_one_of(["words", "wds"]) and count is not none { return count }
+    if token.is_one_of([",", ";", ":"]) { count = none }
+    is_about_something_else =
+      tokens.get(at + 1) is some(next) and next.is_one_of(["letter", "letters", "across", "down"])
+    if not is_about_something_else { count = count_in(token) else count }
+  }
+
+  none
+}
+
+fn count_in(token: Token) -> Int? {
+  // A count that's too large to hold is just as wrong as the largest one, for any answer.
+  if token.kind == :number { return token.text.to_int() else Int.max_value() }
+  counts.find_where(count => token.is_one_of([count])).map(at => at + 2)
 }
 
 // Returns the size if there's no note, and none if there are words that aren't about a length.
@@ -71,11 +95,11 @@ fn start_of_note(inside: [Token]) -> Int? {
     return none
   }
 
-  min(first_word, word_count_in(inside) else first_word)
+  min(first_word, start_of_count(inside) else first_word)
 }
 
 // Finds the 2 of "2 words" or "2 hyphenated words", which belongs to the note.
-fn word_count_in(inside: [Token]) -> Int? {
+fn start_of_count(inside: [Token]) -> Int? {
   noun = try inside.find_where(token => token.is_one_of(["words", "wds"]))
   for at, token in reverse inside[..noun] {
     if token.kind == :number { return at }

@@ -9,9 +9,10 @@ test "the usual ways to state a length" {
     == StatedLength { words: [3, 4] }
   expect length_of(each("Pet [3]", "Pet [1] (3)", "Pet (3) [1]")) == StatedLength { words: [3] }
   expect length_of("(3,1'5)") == StatedLength { words: [3, 6] }
-  expect length_of(
-    each("(7, two words)", "(7, 2 words)", "(7; 2 wds.)", "(7, hyphenated)", "(7 letters)")
-  ) == StatedLength { words: [7], has_note: true }
+  expect length_of(each("(7, two words)", "(7, 2 words)", "(7; 2 wds.)"))
+    == StatedLength { words: [7], has_note: true, word_count: 2 }
+  expect length_of(each("(7, hyphenated)", "(7 letters)"))
+    == StatedLength { words: [7], has_note: true }
 }
 
 test "the last length counts" {

@@ -345,3 +345,38 @@ test "a wrong count of words is reported, if the answer is written with breaks" 
 
   expect_corrections(file, expected)
 }
+
+test "See clue 9 doesn't pass for a real clue without a backslash" with scenarios {
+  file = blocked_with(
+    ["1 Dark time", "4 See clue 9", `5 \See clue 9`],
+    ["1 Jottings", "2 Sentry", "3 Step"],
+  )
+  expected = """
+    line 9, 4 across: the clue says to see 9 across, where no clue includes this entry
+    1 correction.
+    """
+
+  expect_corrections(file, expected)
+}
+
+test "a puzzle passes with See clue lines, and with hyphens counted either way" with scenarios {
+  file = """
+    Grid:
+    MAN#MADE#LAKE
+    #############
+    ICE#COLD#BEER
+    Across:
+    1,2,3 Reservoir dug by a man (11, two words) = MAN-MADE LAKE
+    2 See 1
+    3 See clues 1 and 2
+    4,5,6 Chilled pint (11, 3 words) = ICE-COLD BEER
+    5 See clue 4
+    6 See Clue 4 across
+    Down:
+
+    """
+
+  with_tool(() => {
+    expect run_command("check -", input: file) == CommandResult { stdout: "No corrections.\n" }
+  })
+}

@@ -1,4 +1,4 @@
-import ./helpers { grid_of }
+import ./helpers { grid_of, pick }
 
 // The entries are 1, 3 and 4 across, and 1, 2 and 3 down.
 fn across(text: Str) -> Clue {
@@ -74,6 +74,26 @@ test "a See line keeps every entry that it names" {
   expect names_of(across("4 See 1, 99 down, 2, 98").references) == "99 down, 2 down, 98 across"
   expect across("4 See 1- and 3-Down").see == Label { number: 1, direction: :down }
   expect across("4 See 1,3 down").see == Label { number: 1, direction: :across }
+}
+
+const see_pieces = [" 2", " 9", " down", "A", ",", " and", ":", "-", "?", " ships", " (4)"]
+
+test "the word clue after See changes nothing but how a See line is printed" (picks: List<u8>) {
+  rest = picks.map(n => pick(see_pieces, n)).join("")
+  for ending in [" 1{rest}", ": {rest.trim()}"] {
+    plain = across("4 See{ending}")
+    for word in ["clue", "Clues", "CLUE"] {
+      clue = across("4 See {word}{ending}")
+      expect clue.printed.line() == plain.printed.line().replace("See", "See {word}")
+      expect clue.see == plain.see
+      if plain.see is not none { expect Clue { ..clue, printed: plain.printed } == plain }
+    }
+  }
+}
+
+test "the word clue anywhere else makes a real clue" {
+  wording = each("See clue", "See 2 clues", "See clue clue 2", "Clue 2", `See \clue 2`)
+  expect across("4 {wording}").see is none
 }
 
 fn references_of(wording: Str) -> Text { names_of(across("1 {wording}").references) }

@@ -218,6 +218,7 @@ const see_forms = [
 test "however a See line is written, it passes just when it leads to its entries' clue" (
   sample: Sample,
   form: u8,
+  opening: u8,
   is_for_two: Bool,
   linked: (Bool, Bool),
 ) {
@@ -235,7 +236,10 @@ test "however a See line is written, it passes just when it leads to its entries
 
   clues[0].add(" Wording")
   numbers = "{first.number(words)}{if is_for_two { ",{second.name(words)}:" } else { "" }}"
-  see = pick(see_forms, form).replace("@", target.name(words)).replace("#", first.name(words))
+  see = pick(see_forms, form)
+    .replace("See", pick(["See", "See clue", "see Clues"], opening))
+    .replace("@", target.name(words))
+    .replace("#", first.name(words))
   clues[1] = "{numbers} {see}"
   expect clue_corrections(sample.file(clues)).is_empty() == not are_linked[..parts.size].has(false)
 }

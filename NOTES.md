@@ -14,8 +14,6 @@
   so it isn't checked. Nor is the 12 of "12, 5 down", since it might be "In 1966, 5 down".
 - **Does the desk see other ways of referring?** `12-A`, `12 A`, `12—Down`, `Down 12`, "see 12 for
   details" and a reference in a title aren't checked, so they pass even if there's no 12.
-- **Is "See clue 5" a `See` line?** It could be a cryptic clue, and so could "See 5?", so each counts
-  as its entry's real clue. In a puzzle with no lengths, that can hide a missing one.
 - **Should a clue that only names an entry be enough for its `See` line?** "With 5-Down, …" can't be
   told from "Pet in 5 down", so "5 See 1" passes after either.
 - **Is "3D" a reference?** We take `2D` and `3D` for words, except after "see" or before "'s", so they
@@ -73,8 +71,9 @@
 - A note in a length, as in `(7, two words)`, is checked like wording. A withheld clue loses such a
   length, and keeps a plain one.
 - A linked answer's words may break anywhere, and not only where its entries end.
-- A `See` line has "See" and some entries, with no other word but "and" or "or". It may have any
-  marks but `?` and `!`, which make it a real clue. It may be for several entries, as in `5,7 See 1`.
+- A `See` line has "See" and some entries, with no other word but "and" or "or", and "clue" or "clues"
+  straight after the "See". It may have any marks but `?` and `!`, which make it a real clue. It may
+  be for several entries, as in `5,7 See 1`.
 - A `See` line may also lead to a clue that only names its entry, as "With 5-Down, …" does, unless the
   entry is part of a linked answer. If that clue states a length, it's for its own entry, and the
   `See` line has to state one too.

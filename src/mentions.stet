@@ -121,8 +121,9 @@ spec fn Mention.is_at(self, tokens: [Token], at: Int) -> Bool {
     and (stated_direction(tokens, at) is none or stated_direction(tokens, at) == @direction)
 }
 
-// If the wording is no more than "See" and some entries, as in "See 1,5" or "(See 1- and 5-Down)",
-// returns each of them. Otherwise it returns nothing, as it does for a riddle such as "See 2?".
+// If the wording is no more than "See" and some entries, as in "See 1,5", "See clue 1" or
+// "(See 1- and 5-Down)", returns each of them. Otherwise it returns nothing, as it does for a
+// riddle such as "See 2?".
 pub fn read_see(wording: [Token]) -> List<Mention> {
   claim if succeeds and not result.is_empty() {
     every at in 0..wording.size {
@@ -146,6 +147,8 @@ pub fn read_see(wording: [Token]) -> List<Mention> {
       end = suffix_of(wording, end)?.end else (end + 1)
     } else if token.is_one_of(["and", "or"]) {
       is_list = true
+      end += 1
+    } else if end == see + 1 and token.is_one_of(["clue", "clues"]) {
       end += 1
     } else if token.kind == :mark and not token.is_one_of(["?", "!"]) {
       end += 1

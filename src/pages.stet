@@ -8,6 +8,7 @@ import ./heading { HeadingLine }
 import ./layout { Direction }
 import ./numbering { Numbering }
 import ./picture { blank_picture, solution_picture }
+import ./rules { is_sound }
 
 const withheld: Str = "[withheld]"
 
@@ -21,6 +22,12 @@ pub fn blank_page(crossword: Crossword) -> Text {
 }
 
 fn puzzle_of(crossword: Crossword) -> Puzzle {
+  // Only a sound puzzle passes, so none passes while one of its clues is withheld.
+  claim result.clues.size == crossword.clues.size
+  claim if is_sound(crossword) {
+    every at in 0..crossword.clues.size { result.clues[at].1 == crossword.clues[at].printed }
+  }
+
   answers = answers_in(crossword.grid, crossword.clues)
   Puzzle {
     heading: crossword.heading.map(line => safe_heading(line, crossword)),

@@ -1,33 +1,12 @@
 # Notes
 
 ## Open questions about the spec
-- **What does the desk's file look like?** The spec gives no format, so README.md defines one.
-- **What is the "printed solution"?** We take it to be the filled grid, together with any answer
-  that the setter wrote after a clue. The two have to agree.
-- **Must every clue state a length?** American puzzles state none, so we ask for a length only if
-  another clue in the puzzle has one.
-- **Does a later part of a linked answer need its own "See 1" line?** We count it as covered without
-  one, and check the line if it's there.
-- **May one entry be part of two answers?** Some papers allow it, but it's more often a slip, so we
-  report it.
-- **Is a bare number in a clue a reference,** as in "Friend of 12"? It can't be told from "Catch 22",
-  so it isn't checked. Nor is the 12 of "12, 5 down", since it might be "In 1966, 5 down".
-- **Does the desk see other ways of referring?** `12-A`, `12 A`, `12—Down`, `Down 12`, "see 12 for
-  details" and a reference in a title aren't checked, so they pass even if there's no 12.
-- **Should a clue that only names an entry be enough for its `See` line?** "With 5-Down, …" can't be
-  told from "Pet in 5 down", so "5 See 1" passes after either.
-- **Is "3D" a reference?** We take `2D` and `3D` for words, except after "see" or before "'s", so they
-  aren't checked. Any other, such as `12A` or `4D`, is a reference, and "Seat 12A" needs a backslash.
-- **Does a clue that spells out its own answer "reveal a solution letter"?** We say that it does. It's
-  reported, and the blank puzzle leaves out its text.
-- **Which entry is named if a clue has one of its own in capitals, and a lower one too?** We count the
-  first as a rule of its own, which comes before "lowest-numbered". So "4,5 TRADE at NIGHT" names 4
-  across, and not 1 across.
-- **Is ß the same as SS,** Œ as OE, and Ø as O? We compare one letter to a square and only drop
-  accents, so `= Straße` is reported for STRASSE, and "Straße" in its clue isn't withheld.
-- **When does the heading reveal an answer?** A title often hints at the theme, and any sentence may
-  share a short word with the grid. So we only count an answer if its line also has the entry's
-  number, or if a `Note:` puts it in capitals. "Note: The middle row is trade" isn't caught.
+- **Which entry is named if a clue has one of its own in capitals, and a lower one too?** We take the
+  first for another rule that withholds the clue, so it comes before "lowest-numbered". "4,5 TRADE at
+  NIGHT" names 4 across, and not 1 across.
+- **Is a direction in a clue's numbers an answer in capitals?** We only search the wording and the
+  length's note, since a withheld clue keeps its numbers. So `1,2 DOWN: Sentry` is printed even if
+  DOWN is an answer.
 
 ## Rules that must always hold
 1. An entry is a run of two or more white squares that ends only at a black square, a bar or the
@@ -47,6 +26,8 @@
 
 ## Other rules that a user would notice
 - Each list of clues has to be in rising order, and each clue needs some wording.
+- A real clue has to state a length only if another clue in the puzzle has one.
+- A later part of a linked answer is covered without a `See` line. If it has one, that's checked.
 - A white square that's in no entry, a `?` and a grid with no entries are corrections. Symmetry,
   unchecked letters and repeated answers aren't checked.
 - A bar on the edge or beside a black square means nothing, and isn't drawn.
@@ -59,7 +40,8 @@
 - A clue also spells out its answer if it has all of its own entries, followed by those that it only
   names and whose `See` lines lead to it, each once, in the order named. No other rule takes those
   entries as linked.
-- A heading line that gives an answer away is printed as `[withheld]` in the blank puzzle, and in full
+- A heading line gives an answer away if it spells it out and also has the entry's number, or if it's
+  a `Note:` that puts it in capitals. It's printed as `[withheld]` in the blank puzzle, and in full
   in the solution. References are checked in a `Note:`, but not in a title or a setter's name.
 - A clue is also reported and withheld if it spells out, in capitals, what the grid has for any entry
   or linked answer. Another entry's answer in small letters is fair, and so is one that's all digits.
@@ -82,6 +64,8 @@
   only have to be in the grid.
 - A number isn't a reference if it begins with 0, or is part of something like `B12`, `B-52`, `£5`,
   `2-1`, `2.5`, `1,000` or `50%`.
+- `2D` and `3D` are words, except after "see" or before "'s". Any other, such as `12A` or `4D`, is a
+  reference, so "Seat 12A" needs a backslash.
 - A clue's length is its last one in parentheses, or failing that, in square brackets. A number from
   1500 to 2099 is a year, and not a length, and `(2 Latin words)` isn't one either.
 - A written answer may differ from the grid in case and punctuation, and may have accents that the

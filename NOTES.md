@@ -1,12 +1,13 @@
 # Notes
 
 ## Open questions about the spec
-- **Which entry is named if a clue has one of its own in capitals, and a lower one too?** We take the
-  first for another rule that withholds the clue, so it comes before "lowest-numbered". "4,5 TRADE at
-  NIGHT" names 4 across, and not 1 across.
-- **Is a direction in a clue's numbers an answer in capitals?** We only search the wording and the
-  length's note, since a withheld clue keeps its numbers. So `1,2 DOWN: Sentry` is printed even if
-  DOWN is an answer.
+- **What happens to a hanging hyphen or a plural when `regrid` writes a reference in full?** We
+  replace just the number and its direction's word, and keep only an `'s`. So "1- and 5-Down" may
+  become "7-Across- and 5-Down", and "5-Downs" may become "7-Across".
+- **May `regrid` add to a line, to keep it read the same way?** We put rule 12 before "the rest stays
+  as written". A number that would turn into a reference gets a backslash, as in `see \5 [lost]`, and a
+  word that would run into a direction gets a space, so "1and 5 down" may become "1-Across and 5 down".
+- **Is `[lost]` printed in the clue for LOST?** We put rule 6 first, so that clue is still withheld.
 
 ## Rules that must always hold
 1. An entry is a run of two or more white squares that ends only at a black square, a bar or the
@@ -21,8 +22,11 @@
    letters.
 8. No real clue on the blank puzzle spells out an answer in capitals, unless a backslash allows it.
 9. A puzzle never passes while one of its clues is withheld.
-10. A 500 by 500 grid with 250,000 clues takes a few seconds at most.
+10. A 500 by 500 grid with 250,000 clues takes a few seconds at most, even to regrid.
 11. A puzzle that breaks none of the rules on this page passes.
+12. When `regrid`'s output is read again, each kept clue is for the same words as before, and each
+    reference names the same word as before or says `[lost]`.
+13. A puzzle never passes with a `[lost]` in a clue or a note, unless a backslash hides it.
 
 ## Other rules that a user would notice
 - Each list of clues has to be in rising order, and each clue needs some wording.
@@ -50,6 +54,8 @@
   with its linked answer. Failing that, there's none if the clue spells out its own answer. Otherwise
   it's the first of the clue's own entries that's in capitals, or else the lowest-numbered answer
   that's given away, across before down. A whole linked answer goes by its first entry.
+- A direction among a clue's numbers isn't searched for answers, so `1,2 DOWN: Sentry` is printed even
+  if DOWN is one.
 - A note in a length, as in `(7, two words)`, is checked like wording. A withheld clue loses such a
   length, and keeps a plain one.
 - A linked answer's words may break anywhere, and not only where its entries end.
@@ -78,3 +84,14 @@
 - `save` refuses to replace its own input, or a copy of it, and leaves the folder alone if the input
   can't be read. If it's interrupted, some pages may be missing, and corrections.txt is always the
   last to appear.
+- `[lost]` counts only in small letters and with no spaces, anywhere in a note or on a clue's line, even
+  in its answer. A line's first one is reported, in its place among the references that aren't in the
+  grid. A title or a setter's name may have one.
+- `regrid` drops a `See` line if any dropped line was listed under the entry that it leads to, even
+  another `See` line.
+- When a clue moves to the other list, its first number is written in full if its direction would
+  otherwise be read as wording, or its wording as a direction. So `1 Across: Pet` becomes `1-Down: Pet`.
+- `regrid`'s messages are in the order of FILE's lines, and a line's numbers to check are in rising
+  order. Any run of digits that isn't read as a reference counts, even in `B12`, `2-1` or `007`.
+- `regrid` leaves out NEW's blank lines. Outside the grid, it joins a letter and its accent into one
+  character, as the pages do. If several of FILE's clues can't be used, it names the first.

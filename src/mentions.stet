@@ -4,8 +4,9 @@ import ./lengths { number_in }
 import ./numbering { Label, Numbering }
 import ./tokens { Token }
 
-// An entry as the setter named it, which may leave out the direction.
-pub data Mention { number: Int, direction: Direction? }
+// An entry as the setter named it, which may leave out the direction. `at` is the position of its
+// number among the tokens that were read.
+pub data Mention { at: Int, number: Int, direction: Direction? }
 
 // A bare number means the entry in the clue's own list, unless only the other list has one.
 pub fn Mention.resolve(self, list: Direction, numbering: Numbering) -> Label {
@@ -49,7 +50,7 @@ pub fn read_head(tokens: [Token], list: Direction) -> Head? {
 
   var later_parts = List<Mention>()
   while has_another_part(tokens, at) {
-    var part = Mention { number: number_in(tokens[at + 1]), direction: none }
+    var part = Mention { at: at + 1, number: number_in(tokens[at + 1]), direction: none }
     at += 2
 
     // A clue's wording begins with a capital, so a small "down" here is a direction.
@@ -161,6 +162,7 @@ pub fn read_see(wording: [Token]) -> List<Mention> {
   last = numbers_at.last() else return []
   shared_direction = if is_list { suffix_of(wording, last)?.direction } else { none }
   numbers_at.map(at => Mention {
+    at,
     number: number_in(wording[at]),
     direction: suffix_of(wording, at)?.direction else shared_direction,
   })
@@ -177,39 +179,61 @@ pub fn references_in(wording: [Token]) -> List<Mention> {
     }
   }
 
-  after_see = numbers_after_see(wording)
-
-  // A list's direction comes at its end, so this reads backward, and carries the direction for as
-  // long as the list goes on. It takes a hyphen or a conjunction to make one, and not just a comma.
-  var references = List<Mention>(), carried: Direction? = none, is_list = false
-  for at, token in reverse wording {
+  var references = List<Mention>(), reader = ReferenceReader(wording)
+  for at in reverse 0..wording.size {
     invariant every done in at..wording.size {
       if stated_direction(wording, done) is not none {
         any mention in references { mention.is_at(wording, done) }
       }
     }
 
-    if not may_be_reference(wording, at) {
-      if token.is_one_of(["and", "or", "&"]) or is_hyphen(token) {
-        is_list = true
-      } else if not token.is_one_of([",", "/"]) {
-        carried = none
-      }
-    } else if suffix_of(wording, at) is some(suffix)
-        and (after_see.has(at) or not is_2d_or_3d(wording, at)) {
-      references.push(Mention { number: number_in(token), direction: suffix.direction })
-      carried = suffix.direction
-      is_list = false
-    } else if carried is not none and is_list {
-      references.push(Mention { number: number_in(token), direction: carried })
-    } else if (carried is not none and is_linked_to_next(wording, at)) or after_see.has(at) {
-      references.push(Mention { number: number_in(token), direction: none })
-    } else {
-      carried = none
-    }
+    if reader.read(wording, at) is some(mention) { references.push(mention) }
   }
 
   references.reversed()
+}
+
+// A list's direction comes at its end, so this reads backward, and carries the direction for as
+// long as the list goes on. It takes a hyphen or a conjunction to make one, and not just a comma.
+pub type ReferenceReader { after_see: Set<Int>, carried: Direction? = none, is_list: Bool = false }
+
+pub fn ReferenceReader.new(wording: [Token]) -> ReferenceReader {
+  ReferenceReader { after_see: numbers_after_see(wording) }
+}
+
+// Call this for each of the wording's positions, from the last to the first.
+pub fn ReferenceReader.read(edit self, wording: [Token], at: Int) -> Mention? {
+  claim if succeeds and stated_direction(wording, at) is not none {
+    result is some(mention) and mention.is_at(wording, at)
+  }
+
+  token = wording[at]
+  if not may_be_reference(wording, at) {
+    if token.is_one_of(["and", "or", "&"]) or is_hyphen(token) {
+      @is_list = true
+    } else if not token.is_one_of([",", "/"]) {
+      @carried = none
+    }
+
+    none
+  } else if suffix_of(wording, at) is some(suffix)
+      and (@after_see.has(at) or not is_2d_or_3d(wording, at)) {
+    @carry(suffix.direction)
+    Mention { at, number: number_in(token), direction: suffix.direction }
+  } else if @carried is not none and @is_list {
+    Mention { at, number: number_in(token), direction: @carried }
+  } else if (@carried is not none and is_linked_to_next(wording, at)) or @after_see.has(at) {
+    Mention { at, number: number_in(token), direction: none }
+  } else {
+    @carried = none
+    none
+  }
+}
+
+// Goes on as if the number that was just read stated this direction.
+pub fn ReferenceReader.carry(edit self, direction: Direction) {
+  @carried = direction
+  @is_list = false
 }
 
 // Leaves out the likes of "B12 down", "£5 down", "2-1 down", "B-52 down" and "1,000 down". A number

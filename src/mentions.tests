@@ -108,14 +108,23 @@ fn Phrase.written(self) -> Text {
   }
 }
 
-fn Phrase.mentions(self) -> List<Mention> {
+// A mention without its position.
+data Named { number: Int, direction: Direction? }
+
+fn named_in(wording: Str) -> List<Named> {
+  tokens = tokenize(wording)
+  references = references_in(tokens)
+  expect references.all(mention => tokens[mention.at].text == "{mention.number}")
+  references.map(mention => Named { number: mention.number, direction: mention.direction })
+}
+
+fn Phrase.mentions(self) -> List<Named> {
   match self {
-    :single(_, number, direction, _) => [Mention { number, direction }]
-    :list(first, last, direction, _) =>
-      (first + [last]).map(number => Mention { number, direction })
-    :linked(first, last, direction) => first.map(number => Mention { number, direction: none })
-      + [Mention { number: last, direction }]
-    :see(numbers, _) => numbers.map(number => Mention { number, direction: none })
+    :single(_, number, direction, _) => [Named { number, direction }]
+    :list(first, last, direction, _) => (first + [last]).map(number => Named { number, direction })
+    :linked(first, last, direction) =>
+      first.map(number => Named { number, direction: none }) + [Named { number: last, direction }]
+    :see(numbers, _) => numbers.map(number => Named { number, direction: none })
     :lookalike(_) => []
   }
 }
@@ -123,7 +132,7 @@ fn Phrase.mentions(self) -> List<Mention> {
 test "every reference is found, and nothing else" (phrases: List<Phrase>, link: u8) {
   wording =
     phrases.map(phrase => phrase.written()).join(pick([" with ", ", not ", "; ", "? "], link))
-  expect references_in(tokenize(wording)) == phrases.flat_map(phrase => phrase.mentions())
+  expect named_in(wording) == phrases.flat_map(phrase => phrase.mentions())
 }
 
 test "every spelling of a reference is found after every opener" {
@@ -133,8 +142,7 @@ test "every spelling of a reference is found after every opener" {
       (Direction.down, down_spellings),
     ] {
       for spelling in spellings {
-        expect references_in(tokenize("{opener}12{spelling}"))
-          == [Mention { number: 12, direction }]
+        expect named_in("{opener}12{spelling}") == [Named { number: 12, direction }]
       }
     }
   }
@@ -148,7 +156,7 @@ test "no part of a quantity is a reference, whatever is around it" (first: Numbe
     written = quantity.replace("#", "{first}").replace("@", "{second}")
     for before in ["", "Like ", "See ", "We see ", "(see "] {
       for after in ["", ".", ")", " win", " down", ", perhaps"] {
-        expect references_in(tokenize("{before}{written}{after}")) == []
+        expect named_in("{before}{written}{after}") == []
       }
     }
   }

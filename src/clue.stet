@@ -2,7 +2,9 @@
 import ./grid { Line, is_letter_or_digit }
 import ./layout { Direction }
 import ./lengths { NumberTooLarge, StatedLength, last_length_in }
-import ./mentions { Head, read_head, read_see, references_in, stated_direction }
+import ./mentions {
+  Head, find_lost, read_head, read_see, references_in, says_lost, stated_direction,
+}
 import ./numbering { Label, Numbering }
 import ./tokens { Token, printed, tokenize }
 
@@ -16,6 +18,7 @@ pub data Clue {
   entries: List<Label>,  // The one that it's listed under, and then the rest of a linked answer.
   see: Label?,  // Where it sends the solver, if it says only "See 1".
   references: List<Label>,  // Any other entries that it names, such as the 5 of "See 1,5".
+  lost_after: Size?,  // If the line says [lost], how many of its references come before that.
   words: List<Text>,  // What could spell out an answer, so not "See 1" or what follows a backslash.
   length: StatedLength?,
   printed: Printed,
@@ -98,10 +101,22 @@ fn clue_from(tokens: [Token], line: Int, list: Direction, numbering: Numbering) 
       and (result.see is none or keeps_numbers(result, tokens[split.head.size..split.wording_end]))
   }
 
+  claim if succeeds { (result.lost_after is not none) == says_lost(tokens) }
+
   split = split_line(tokens, list)
   answer = tokens[split.answer_start..]
+  clue = clue_before_answer(tokens[..split.answer_start], split, line, list, numbering)
+
+  // A [lost] that's only in the answer comes after every reference.
+  lost_after: Size? = if find_lost(tokens) is none {
+    none
+  } else {
+    clue.lost_after else clue.references.size
+  }
+
   Clue {
-    ..clue_before_answer(tokens[..split.answer_start], split, line, list, numbering),
+    ..clue,
+    lost_after,
     answer: if answer.is_empty() { none } else { printed(answer).trim().trim_prefix("=").trim() },
   }
 }
@@ -156,13 +171,20 @@ fn clue_before_answer(
   prose = if see.is_empty() { wording + note } else { copy note }
   words = prose.filter(token => token.kind is :word | :number)
 
-  references =
-    (if see.is_empty() { references_in(wording) } else { copy see[1..] }) + references_in(length)
+  in_wording = if see.is_empty() { references_in(wording) } else { copy see[1..] }
+  in_length = references_in(length)
+  lost_after: Size? = find_lost(tokens).map(lost => {
+    in_wording.count(mention => head.size + mention.at < lost)
+      + in_length.count(mention => split.wording_end + mention.at < lost)
+  })
+
+  references = in_wording + in_length
   Clue {
     line,
     entries,
     see: see.first().map(mention => mention.resolve(list, numbering)),
     references: references.map(mention => mention.resolve(list, numbering)),
+    lost_after,
     words: words.map(token => token.text),
     length: split.length,
     printed: Printed {
@@ -174,7 +196,8 @@ fn clue_before_answer(
   }
 }
 
-// Two lines that differ only in the answer after an = are the same clue in every other way.
+// Two lines that differ only in the answer after an = are the same clue in every other way,
+// except that the answer may be what says [lost].
 pub proof fn clue_ignores_its_answer(
   a: [Token],
   b: [Token],
@@ -188,7 +211,7 @@ pub proof fn clue_ignores_its_answer(
 
   claim if clue_from(a, line, list, numbering) returns one
       and clue_from(b, line, list, numbering) returns other {
-    one == Clue { ..other, answer: one.answer }
+    one == Clue { ..other, answer: one.answer, lost_after: one.lost_after }
   }
 
   same_answer_sign(a, b, sign)

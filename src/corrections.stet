@@ -12,7 +12,7 @@ pub type Correction =
 
 pub type GridFault = no_entries | unfilled_square(Position) | lone_square(Position)
 
-pub type HeadingFault = dangling_reference(Label) | gives_away_answer(Label)
+pub type HeadingFault = dangling_reference(Label) | lost_reference | gives_away_answer(Label)
 
 pub type ClueFault =
   | no_such_entry(Label)
@@ -22,6 +22,7 @@ pub type ClueFault =
   | no_length
   | wrong_length(stated: Int, parts: List<Int>)
   | dangling_reference(Label)
+  | lost_reference
   | self_reference
   | see_leads_nowhere(Label)
   | see_leads_astray(Label)
@@ -53,6 +54,7 @@ fn Correction.message(self) -> Text {
     :in_grid(:lone_square(at)) => "grid: {place(at)} isn't part of any entry"
     :in_heading(line, :dangling_reference(label)) =>
       "line {line}: the note refers to {label}, which isn't in the grid"
+    :in_heading(line, :lost_reference) => "line {line}: the note refers to an entry that was lost"
     :in_heading(line, :gives_away_answer(label)) =>
       "line {line}: this spells out the answer to {label}, so the blank puzzle withholds it"
     :unreadable(line, :no_number) =>
@@ -75,6 +77,7 @@ fn ClueFault.message(self) -> Text {
     :wrong_length(stated, parts) =>
       "the clue says {stated.with_noun("letter", "letters")}, but the grid has {sum_of(parts)}"
     :dangling_reference(label) => "the clue refers to {label}, which isn't in the grid"
+    :lost_reference => "the clue refers to an entry that was lost"
     :self_reference => "the clue refers to itself"
     :see_leads_nowhere(label) => "the clue says to see {label}, where no clue includes this entry"
     :see_leads_astray(label) =>

@@ -1,7 +1,7 @@
 // Reads the Title:, Setter: and Note: lines, which are printed above the grid.
-import ./mentions { references_in }
+import ./mentions { find_lost, references_in, says_lost }
 import ./numbering { Label, Numbering }
-import ./tokens { printed, tokenize }
+import ./tokens { Token, printed, tokenize }
 
 // A title may play with numbers and capitals, as in "2 DOWN, 1 TO GO", but a note means what it
 // says.
@@ -17,13 +17,22 @@ pub data HeadingLine {
   is_prose: Bool,
   words: List<Text>,  // Its words and numbers, without anything that follows a backslash.
   references: List<Label>,
+  lost_after: Size?,  // If a note says [lost], how many of its references come before that.
 }
 
 // Returns none if the line has no known key.
 pub fn read_heading_line(line: Int, text: Str, numbering: Numbering) -> HeadingLine? {
   (key, some(value)) = text.cut(':') else return none
   field = try Field.all.first_where(field => key.equals_no_case_ascii(field.key))
-  tokens = tokenize(value.trim())
+  heading_from(tokenize(value.trim()), line, field, numbering)
+}
+
+fn heading_from(tokens: [Token], line: Int, field: Field, numbering: Numbering) -> HeadingLine {
+  claim if succeeds {
+    (result.lost_after is not none) == (field == :note and says_lost(tokens))
+  }
+
+  lost = if field.is_prose { find_lost(tokens) } else { none }
   references = if field.is_prose { references_in(tokens) } else { List() }
   HeadingLine {
     line,
@@ -31,5 +40,6 @@ pub fn read_heading_line(line: Int, text: Str, numbering: Numbering) -> HeadingL
     is_prose: field.is_prose,
     words: tokens.filter(token => token.kind is :word | :number).map(token => token.text),
     references: references.map(mention => mention.resolve(:across, numbering)),
+    lost_after: lost.map(at => references.count(mention => mention.at < at)),
   }
 }

@@ -54,3 +54,16 @@ test "a note's references are in the grid" {
   expect corrections_to("Note: 1, 2 and 4 across are themed")
     == "line 1: the note refers to 2 across, which isn't in the grid\n1 correction.\n"
 }
+
+test "only a note is reported for [lost], and it's still printed" {
+  note = "Note: Try 8 down, [lost], 9 down or [lost]"
+  expect corrections_to(note).lines() == [
+    "line 1: the note refers to 8 down, which isn't in the grid",
+    "line 1: the note refers to an entry that was lost",
+    "line 1: the note refers to 9 down, which isn't in the grid",
+    "3 corrections.",
+  ]
+  expect top_of_blank(note) == note.trim_prefix("Note: ")
+  expect corrections_to(each("Title: [lost]", "Setter: [lost]", `Note: \[lost]`))
+    == "No corrections.\n"
+}

@@ -380,3 +380,42 @@ test "a puzzle passes with See clue lines, and with hyphens counted either way" 
     expect run_command("check -", input: file) == CommandResult { stdout: "No corrections.\n" }
   })
 }
+
+test "every command reports [lost], and the pages print it" with scenarios {
+  file = """
+    Note: Begin with [lost].
+
+    Grid:
+    N I G H T
+    O # U # R
+    T R A D E
+    E # R # A
+    S I D E D
+
+    Across:
+    1 Dark time (5)
+    4 Swap [lost] for [lost] (5)
+    5 Allied oneself with a \\[lost] cause (5)
+
+    Down:
+    1 Jottings (5)
+    2 Sentry who got lost (5)
+    3 Part of a tyre (5)
+
+    """
+
+  expected = """
+    line 1: the note refers to an entry that was lost
+    line 12, 4 across: the clue refers to an entry that was lost
+    2 corrections.
+
+    """
+
+  with_tool(() => {
+    expect run_command("check -", input: file) == CommandResult { exit_code: 1, stdout: expected }
+    expect run_command("blank -", input: file).stdout.contains("\n4 Swap [lost] for [lost] (5)\n")
+    for command in ["blank -", "solution -", "save - --out pages"] {
+      expect run_command(command, input: file).exit_code == 1
+    }
+  })
+}

@@ -326,3 +326,29 @@ fn suffix_of(tokens: [Token], number_at: Int) -> Suffix? {
     none
   }
 }
+
+// What `regrid` writes in place of a reference to an entry that's gone.
+pub const lost_mark: Str = "[lost]"
+
+pub spec fn says_lost(tokens: [Token]) -> Bool {
+  any at in 0..tokens.size - 2 {
+    is_mark(tokens[at], "[")
+      and tokens[at + 1].kind == :word
+      and tokens[at + 1].text == "lost"
+      and is_mark(tokens[at + 2], "]")
+      and not (tokens[at + 1].follows_space or tokens[at + 2].follows_space)
+  }
+}
+
+// Returns the position of the first [lost] that no backslash hides.
+pub fn find_lost(tokens: [Token]) -> Int? {
+  claim (result is not none) == says_lost(tokens)
+
+  for at in 0..tokens.size {
+    [open, word, close, ..] = tokens[at..] else break
+    if word.kind != :word or word.text != "lost" or word.follows_space { continue }
+    if open.is_one_of(["["]) and close.is_one_of(["]"]) and not close.follows_space { return at }
+  }
+
+  none
+}

@@ -39,6 +39,11 @@ pub fn proofread(crossword: Crossword) -> List<Correction> {
     every line in crossword.heading { is_in_grid(line.references, entries) }
   }
 
+  claim if result.is_empty() {
+    (every clue in crossword.clues { clue.lost_after is none })
+      and every line in crossword.heading { line.lost_after is none }
+  }
+
   // Nothing is refused for any reason but those in `is_sound`.
   claim result.is_empty() == is_sound(crossword)
 
@@ -83,12 +88,34 @@ fn grid_faults(grid: Grid) -> List<GridFault> {
   faults
 }
 
+type BrokenReference = dangling(Label) | lost
+
+// Returns them in the order of their line.
+fn broken_references(
+  references: [Label],
+  lost_after: Size?,
+  entries: Entries,
+) -> List<BrokenReference> {
+  claim result.is_empty() == (is_in_grid(references, entries) and lost_after is none)
+
+  var broken =
+    references.filter(label => not entries.has(label)).map(label => BrokenReference.dangling(label))
+  if lost_after is some(count) {
+    broken.insert(references[..count].count(label => not entries.has(label)), :lost)
+  }
+
+  broken
+}
+
 fn faults_in_heading(line: HeadingLine, grid: Grid, clues: [Clue]) -> List<Correction> {
   claim result.is_empty() == is_sound_heading(line, grid, clues)
 
-  var corrections = line.references
-    .filter(label => not grid.numbering.entries.has(label))
-    .map(label => Correction.in_heading(line.line, :dangling_reference(label)))
+  broken = broken_references(line.references, line.lost_after, grid.numbering.entries)
+  var corrections = broken.map(reference => match reference {
+    :dangling(label) => Correction.in_heading(line.line, :dangling_reference(label))
+    :lost => Correction.in_heading(line.line, :lost_reference)
+  })
+
   if given_away_by(line, grid, clues) is some(label) {
     corrections.push(:in_heading(line.line, :gives_away_answer(label)))
   }
@@ -187,9 +214,11 @@ fn faults_in(clue: Clue, grid: Grid, answers: Answers) -> List<ClueFault> {
     .map(label => ClueFault.no_such_entry(label))
   if faults.is_empty() and length_fault(clue, entries) is some(fault) { faults.push(fault) }
   if clue.printed.wording.is_empty() { faults.push(:no_wording) }
-  faults += clue.references
-    .filter(label => not entries.has(label))
-    .map(label => ClueFault.dangling_reference(label))
+  broken = broken_references(clue.references, clue.lost_after, entries)
+  faults += broken.map(reference => match reference {
+    :dangling(label) => ClueFault.dangling_reference(label)
+    :lost => ClueFault.lost_reference
+  })
 
   // "See 1,5" spells out the linked answer, so it may name the entry that it's listed under.
   if clue.see is none and clue.references.has(clue.label()) { faults.push(:self_reference) }

@@ -334,3 +334,46 @@ test "a count of words is only compared with an answer that has the right letter
   expect corrections_to("{clue} = CAT - ROW", down_with_lengths)
     == ["line 6, 1 across: the words of \"CAT - ROW\" are (3,3), which isn't what the clue says"]
 }
+
+const lost_in_first_clue: Str = "line 6, 1 across: the clue refers to an entry that was lost"
+
+test "[lost] is reported once for a line, unless it's hidden" {
+  wording =
+    each("[lost]", "Pet of [lost]'s, or [lost]", "See [lost]", `\[lost] x[lost]`, `\\[lost]`)
+  expect corrections_to("1 {wording}\n3 Line") == [lost_in_first_clue]
+  for fair in [`\[lost]`, `[\lost]`, `[lost\]`, "lost", "[ lost]", "[lost ]", "[Lost]", "[lost"] {
+    expect corrections_to("1 Pet {fair}\n3 Line") == []
+  }
+}
+
+test "[lost] takes its place among the references that aren't in the grid" {
+  expect corrections_to("1 Like 2 down, 8 down, [lost], 1 across, 9 down, [lost]\n3 Line") == [
+    "line 6, 1 across: the clue refers to 8 down, which isn't in the grid",
+    lost_in_first_clue,
+    "line 6, 1 across: the clue refers to 9 down, which isn't in the grid",
+    "line 6, 1 across: the clue refers to itself",
+  ]
+}
+
+test "[lost] is reported in a length's note" {
+  expect corrections_to("1 Pet (3 letters, like 8 down or [lost])", "", "CAT") == [
+    "line 4, 1 across: the clue refers to 8 down, which isn't in the grid",
+    "line 4, 1 across: the clue refers to an entry that was lost",
+  ]
+}
+
+test "[lost] is reported in an answer that fits the grid" {
+  ending = each("like 8 down (4) [lost]", "like 8 down = [lost]")
+  expect corrections_to("1 Mislaid {ending}", "", "LOST") == [
+    "line 4, 1 across: the clue refers to 8 down, which isn't in the grid",
+    "line 4, 1 across: the clue refers to an entry that was lost",
+  ]
+  expect corrections_to("1 Mislaid (4) [LOST]", "", "LOST") == []
+}
+
+test "[lost] gives away the answer LOST" {
+  expect corrections_to("1 Like [lost]", "", "LOST") == [
+    "line 4, 1 across: the clue refers to an entry that was lost",
+    "line 4, 1 across: the clue spells out its own answer, so the blank puzzle withholds it",
+  ]
+}

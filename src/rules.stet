@@ -37,11 +37,14 @@ spec fn is_joined(layout: Layout, at: Position) -> Bool {
 }
 
 pub spec fn is_sound_heading(line: HeadingLine, grid: Grid, clues: [Clue]) -> Bool {
-  is_in_grid(line.references, grid.numbering.entries) and given_away_by(line, grid, clues) is none
+  is_in_grid(line.references, grid.numbering.entries)
+    and line.lost_after is none
+    and given_away_by(line, grid, clues) is none
 }
 
 pub spec fn is_sound_clue(clue: Clue, grid: Grid, answers: Answers) -> Bool {
   fits(clue, grid.numbering.entries)
+    and clue.lost_after is none
     and not clue.printed.wording.is_empty()
     and (clue.see is not none or not clue.references.has(clue.entries[0]))
     and answer_fault(clue, grid) is none

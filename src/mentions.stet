@@ -145,7 +145,7 @@ pub fn read_see(wording: [Token]) -> List<Mention> {
     token = wording[end]
     if token.kind == :number and not starts_a_quantity(wording, end) {
       numbers_at.push(end)
-      end = suffix_of(wording, end)?.end else (end + 1)
+      end = end_of_mention(wording, end)
     } else if token.is_one_of(["and", "or"]) {
       is_list = true
       end += 1
@@ -238,7 +238,7 @@ pub fn ReferenceReader.carry(edit self, direction: Direction) {
 
 // Leaves out the likes of "B12 down", "£5 down", "2-1 down", "B-52 down" and "1,000 down". A number
 // after any other mark may be a reference, since a missed one would go to print.
-fn may_be_reference(wording: [Token], at: Int) -> Bool {
+pub fn may_be_reference(wording: [Token], at: Int) -> Bool {
   claim if stated_direction(wording, at) is not none { result }
 
   token = wording[at]
@@ -289,7 +289,7 @@ fn numbers_after_see(wording: [Token]) -> Set<Int> {
     var pending = List<Int>(), at = start + 1
     while wording.get(at)?.kind == :number {
       pending.push(at)
-      at = suffix_of(wording, at)?.end else (at + 1)
+      at = end_of_mention(wording, at)
       if wording.get(at)?.kind is none | some(:mark) { found.extend(replace(edit pending, [])) }
       if wording.get(at) is some(mark) and mark.is_one_of([",", "/", "&"]) { at += 1 }
       if wording.get(at) is some(word) and word.is_one_of(["and", "or"]) { at += 1 }
@@ -300,6 +300,9 @@ fn numbers_after_see(wording: [Token]) -> Set<Int> {
 }
 
 fn is_hyphen(token: Token) -> Bool { not token.follows_space and token.is_dash() }
+
+// Returns the position that follows this number, and its direction if it has one.
+pub fn end_of_mention(tokens: [Token], at: Int) -> Int { suffix_of(tokens, at)?.end else (at + 1) }
 
 // Reads the direction in "5 down", "5-Down", "5dn" or "5d", given the position of the number.
 fn suffix_of(tokens: [Token], number_at: Int) -> Suffix? {

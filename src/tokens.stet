@@ -67,6 +67,13 @@ pub spec fn spelling(tokens: [Token]) -> [u8] {
   })
 }
 
+// Returns the text that this came from, with any space and backslash before it.
+pub fn Token.written(self) -> Text {
+  "{if @follows_space { " " } else { "" }}{if @kind == :literal { `\` } else { "" }}{@text}"
+}
+
+pub fn written(tokens: [Token]) -> Text { tokens.map(token => token.written()).join("") }
+
 // Whether this is one of the given words or marks, in any case.
 pub fn Token.is_one_of(self, choices: [Str]) -> Bool {
   @kind is :word | :mark and choices.any(choice => @text.equals_no_case_ascii(choice))
@@ -82,3 +89,4 @@ expect texts_of("12ac: it's 'café'...")
 
 expect tokenize(`\12 \= \ \\`).map(token => token.kind) == [:literal, :literal, :mark, :literal]
 expect printed(tokenize(`E \= mc², (5) \`)) == `E = mc², (5) \`
+expect written(tokenize(` E \= \\mc², (\5) \`)) == ` E \= \\mc², (\5) \`

@@ -36,7 +36,7 @@ pub fn read_clue(line: Line, list: Direction, numbering: Numbering) -> Clue {
 }
 
 // A line's tokens are its head, its wording, its length and its answer, in that order.
-data Split {
+pub data Split {
   head: Head,
   wording_end: Int,
   length_end: Int,
@@ -46,7 +46,7 @@ data Split {
 
 // Whatever follows an = or the length is taken for the answer, so that a slip in writing an answer
 // doesn't put it in front of the solver.
-fn split_line(tokens: [Token], list: Direction) -> Split {
+pub fn split_line(tokens: [Token], list: Direction) -> Split {
   claim if succeeds {
     0
       < result.head.size

@@ -1,0 +1,153 @@
+// Rewrites a line, so that it names the same words after a change to the grid.
+import ./clue { split_line }
+import ./edits { Edit, Edits, edited }
+import ./layout { Direction }
+import ./lengths { NumberTooLarge }
+import ./matching { Kept }
+import ./mentions {
+  Head, Mention, ReferenceReader, may_be_reference, read_head, read_see, references_in,
+}
+import ./numbering { Label, Numbering }
+import ./tokens { Token, tokenize, written }
+
+pub data Change { before: read Numbering, after: read Numbering, kept: Kept }
+
+// The list that a line was in, and the one that it goes in. They decide what its bare numbers mean.
+data Lists { before: Direction, after: Direction }
+
+// Only a clue's wording can be taken for a "See" line.
+type Part = wording | note
+
+// The entry that each reference has to be read as, by the position of its number.
+type Targets = Map<Int, Label>
+
+// The clue's own entries all have to be kept.
+pub fn Change.renumber_clue(self, line: Str, list: Direction) -> Text {
+  tokens = tokenize(line)
+  split = split_line(tokens, list)
+  lists = Lists { before: list, after: @kept[split.head.first].direction }
+  rest = @renumber(tokens[split.head.size..split.wording_end], :wording, lists)
+    + @renumber(tokens[split.wording_end..split.answer_start], :note, lists)
+    + written(tokens[split.answer_start..])
+  @renumber_head(tokens[..split.head.size], split.head, rest, lists) + rest
+}
+
+// The text is what follows "Note:".
+pub fn Change.renumber_note(self, text: Str) -> Text {
+  @renumber(tokenize(text), :note, Lists { before: :across, after: :across })
+}
+
+fn Change.renumber_head(self, tokens: [Token], head: Head, rest: Str, lists: Lists) -> Text {
+  var edits: Edits = Map()
+  for part in head.later_parts {
+    target = @kept[part.resolve(lists.before, @before)]
+    is_right = Mention { ..part, number: target.number }.resolve(lists.after, @after) == target
+    edits[part.at] = if is_right { :digits(target.number) } else { :in_full(target) }
+  }
+
+  first = @kept[head.first]
+  edits[0] = :digits(first.number)
+
+  // The first number's direction is only read if it's that of the list. So a move to the other list
+  // changes where the numbers end in "1 Across: Pet", and in "1 Down, 2 to go".
+  if lists.before != lists.after {
+    numbers = edited(tokens, edits)
+    moved = read_head(tokenize(numbers + rest), lists.after) catch NumberTooLarge(_) { none }
+    if moved?.size != tokenize(numbers).size { edits[0] = :in_full(first) }
+  }
+
+  edited(tokens, edits)
+}
+
+fn Change.renumber(self, tokens: [Token], part: Part, lists: Lists) -> Text {
+  see = see_line_in(tokens, part)
+  mentions = if see.is_empty() { references_in(tokens) } else { see }
+  if mentions.is_empty() { return written(tokens) }
+
+  var edits: Edits = Map(), targets: Targets = Map()
+  for mention in mentions {
+    if @kept.get(mention.resolve(lists.before, @before)) is some(target) {
+      edits[mention.at] = :digits(target.number)
+      targets[mention.at] = target
+    } else {
+      edits[mention.at] = :lost
+    }
+  }
+
+  // Edits move the numbers, but leave them in the same order.
+  in_order: List<Label?> =
+    digits_in(tokens).filter(at => edits.get(at) is not some(:lost)).map(at => copy targets.get(at))
+  @settled(edited(tokens, edits), in_order, part, lists.after)
+}
+
+// An edit can change how the numbers near it are read. So this reads the draft as `check` would,
+// and mends it, until each number is read as its target, or isn't read if it has none. That ends,
+// since no number needs the same edit twice.
+fn Change.settled(self, take draft: Text, in_order: [Label?], part: Part, list: Direction) -> Text {
+  loop {
+    tokens = tokenize(draft)
+    var targets: Targets = Map()
+    for index, at in digits_in(tokens) {
+      if in_order[index] is some(target) { targets[at] = target }
+    }
+
+    // A number that's too large to read can't be one of the targets.
+    edits = @mends(tokens, targets, part, list) catch NumberTooLarge(_) {
+      strays = digits_in(tokens).filter(at => tokens[at].kind == :number and not targets.has(at))
+      Map.of(strays, at => (at, Edit.hide))
+    }
+
+    if edits.is_empty() { return draft }
+    draft = edited(tokens, edits)
+  }
+}
+
+fn Change.mends(self, tokens: [Token], targets: Targets, part: Part, list: Direction) -> Edits {
+  see = see_line_in(tokens, part)
+  if see.is_empty() {
+    @reference_mends(tokens, targets, list)
+  } else {
+    @see_line_mends(see, targets, list)
+  }
+}
+
+// This works from the right, since a direction that's written may do for the numbers before it too.
+fn Change.reference_mends(self, tokens: [Token], targets: Targets, list: Direction) -> Edits {
+  var edits: Edits = Map(), reader = ReferenceReader(tokens)
+  for at in reverse 0..tokens.size {
+    found = reader.read(tokens, at).map(mention => mention.resolve(list, @after))
+    target = targets.get(at) else {
+      if found is not none { edits[at] = :hide }
+      continue
+    }
+
+    if found == target { continue }
+    edits[at] = if may_be_reference(tokens, at) { :in_full(target) } else { :set_apart }
+    reader.carry(target.direction)
+  }
+
+  edits
+}
+
+fn Change.see_line_mends(self, see: [Mention], targets: Targets, list: Direction) -> Edits {
+  var edits: Edits = Map()
+  for index, mention in reverse see {
+    target = targets.get(mention.at) else return Map.of_pairs([(mention.at, Edit.hide)])
+    if mention.resolve(list, @after) == target { continue }
+    edits[mention.at] = :in_full(target)
+
+    // The others may share the last one's direction, so they have to be read again first.
+    if index == see.size - 1 { break }
+  }
+
+  edits
+}
+
+fn see_line_in(tokens: [Token], part: Part) -> List<Mention> {
+  if part == :wording { read_see(tokens) } else { List() }
+}
+
+// Returns the positions of the numbers, including those that a backslash hides.
+fn digits_in(tokens: [Token]) -> List<Int> {
+  List.filled_by(tokens.size, at => at).filter(at => tokens[at].text[0].is_digit())
+}

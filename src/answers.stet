@@ -170,7 +170,7 @@ pub fn given_away_by(line: HeadingLine, grid: Grid, clues: [Clue]) -> Label? {
     return label
   }
 
-  if line.is_prose { answer_among(words, grid, clues, :capitals, _ => true) } else { none }
+  if line.field.is_prose { answer_among(words, grid, clues, :capitals, _ => true) } else { none }
 }
 
 // Looks for the answer to each wanted entry, alone and as a part of a linked answer.

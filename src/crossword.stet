@@ -42,7 +42,7 @@ pub FileError is Shown {
 }
 
 pub fn read_crossword(contents: Str) -> Crossword {
-  texts = contents.trim_prefix("\u{feff}").lines().map(line => tidied(line))
+  texts = lines_of(contents).map(line => tidied(line))
   var heading_lines = List<Line>(), sections = Map<Section, List<Line>>(), current: Section? = none
   for index, text in texts {
     if text.is_empty() { continue }
@@ -80,9 +80,11 @@ fn Crossword.add_clues(edit self, lines: [Line], list: Direction) {
   }
 }
 
+pub fn lines_of(contents: Str) -> List<Str> { contents.trim_prefix("\u{feff}").lines() }
+
 // Leaves single plain spaces between the words, one spelling for each accented letter, and nothing
 // that could control a terminal.
-fn tidied(line: Str) -> Text {
+pub fn tidied(line: Str) -> Text {
   printf.replace_control_chars(unicode.nfc(unicode.words(line).join(" ")))
 }
 

@@ -5,16 +5,16 @@ import ./tokens { Token, printed, tokenize }
 
 // A title may play with numbers and capitals, as in "2 DOWN, 1 TO GO", but a note means what it
 // says.
-table Field | key: Str | printed_prefix: Str | is_prose: Bool {
-  title     | "Title"  | ""                  | false
-  setter    | "Setter" | "Set by "           | false
-  note      | "Note"   | ""                  | true
+pub table Field | key: Str | printed_prefix: Str | is_prose: Bool {
+  title         | "Title"  | ""                  | false
+  setter        | "Setter" | "Set by "           | false
+  note          | "Note"   | ""                  | true
 }
 
 pub data HeadingLine {
   line: Int,
   printed: Text,
-  is_prose: Bool,
+  field: Field,
   words: List<Text>,  // Its words and numbers, without anything that follows a backslash.
   references: List<Label>,
   lost_after: Size?,  // If a note says [lost], how many of its references come before that.
@@ -37,7 +37,7 @@ fn heading_from(tokens: [Token], line: Int, field: Field, numbering: Numbering) 
   HeadingLine {
     line,
     printed: "{field.printed_prefix}{printed(tokens)}",
-    is_prose: field.is_prose,
+    field,
     words: tokens.filter(token => token.kind is :word | :number).map(token => token.text),
     references: references.map(mention => mention.resolve(:across, numbering)),
     lost_after: lost.map(at => references.count(mention => mention.at < at)),

@@ -1,0 +1,160 @@
+// Fits a puzzle's file to a changed grid.
+import ./clue { Clue }
+import ./crossword { Crossword, Section, lines_of, read_crossword, tidied }
+import ./grid { Grid, Line, read_grid, unfilled }
+import ./heading { HeadingLine }
+import ./layout { Direction }
+import ./lengths { NumberTooLarge }
+import ./matching { Kept, kept_entries }
+import ./numbering { Label }
+import ./renumber { Change }
+
+// The puzzle before the change, and the tidied lines that it was read from.
+pub type OldPuzzle { crossword: Crossword, lines: List<Text> }
+
+pub type UnusableLine = unreadable(line: Int) | no_such_entry(line: Int, label: Label)
+
+pub UnusableLine is Shown {
+  fn text(self) -> Text {
+    match self {
+      :unreadable(line) => "line {line}: this can't be read as a clue"
+      :no_such_entry(line, label) => "line {line}: the grid has no {label}"
+    }
+  }
+}
+
+fn UnusableLine.line(self) -> Int {
+  match self {
+    :unreadable(line) | :no_such_entry(line, _) => line
+  }
+}
+
+// The puzzle needn't pass, but it has to say which words each clue is for.
+pub fn read_old_puzzle(contents: Str) -> OldPuzzle {
+  crossword = read_crossword(contents)
+  var unusable = crossword.unreadable.map(bad => UnusableLine.unreadable(bad.line))
+  for clue in crossword.clues {
+    for label in clue.entries {
+      if not crossword.grid.numbering.entries.has(label) {
+        unusable.push(:no_such_entry(clue.line, label))
+      }
+    }
+  }
+
+  if unusable.min_by(bad => bad.line()) is some(first) { fail first }
+  OldPuzzle { crossword, lines: lines_of(contents).map(line => tidied(line)) }
+}
+
+fn OldPuzzle.line(self, number: Int) -> Str { @lines[number - 1] }
+
+// The grid after the change, and its rows as they were written.
+pub type NewGrid { grid: Grid, rows: List<Text> }
+
+pub fn read_new_grid(contents: Str) -> NewGrid {
+  as_written = lines_of(contents)
+  texts = as_written.map(line => tidied(line))
+  var lines = List<Line>()
+  for index, text in texts {
+    if not text.is_empty() { lines.push(Line { number: index + 1, text }) }
+  }
+
+  NewGrid { grid: read_grid(lines), rows: lines.map(line => "{as_written[line.number - 1]}") }
+}
+
+// A line of the new file, and the entry that it's listed under.
+data Listed { label: Label, text: Text }
+
+pub fn regrid(puzzle: OldPuzzle, new_grid: NewGrid) -> Text {
+  Crossword { heading, grid, clues, .. } = puzzle.crossword
+  change = Change {
+    before: grid.numbering,
+    after: new_grid.grid.numbering,
+    kept: kept_entries(grid, new_grid.grid),
+  }
+
+  dropped = dropped_lines(clues, change.kept)
+  remaining = clues.filter(clue => not dropped.has(clue.line))
+  var listed = remaining.map(clue => carried_clue(clue, puzzle.line(clue.line), change))
+
+  covered = Set.of(remaining.flat_map(clue => clue.entries).map(label => change.kept[label]))
+  states_lengths = clues.any(clue => clue.length is not none)
+  for label, _ in change.after.entries {
+    if not covered.has(label) {
+      listed.push(unclued_line(label, new_grid.grid, states_lengths))
+    }
+  }
+
+  listed.sort_by_int(line => line.label.number)
+  top = heading.map(line => carried_heading(line, puzzle.line(line.line), change))
+  file_of(top, new_grid.rows, listed)
+}
+
+fn dropped_lines(clues: [Clue], kept: Kept) -> Set<Int> {
+  var pending = List<Int>(), see_lines_to = Map<Label, List<Int>>()
+  for index, clue in clues {
+    if clue.see is some(target) { see_lines_to.get_or_insert(target, []).push(index) }
+    if needs_a_lost_entry(clue, kept) { pending.push(index) }
+  }
+
+  // A dropped line takes the "See" lines that lead to it.
+  var dropped = Set<Int>()
+  while pending.pop() is some(index) {
+    dropped.add(clues[index].line)
+    if see_lines_to.swap_remove(clues[index].label()) is some(see_lines) { pending += see_lines }
+  }
+
+  dropped
+}
+
+fn needs_a_lost_entry(clue: Clue, kept: Kept) -> Bool {
+  if clue.entries.any(label => not kept.has(label)) { return true }
+  target = clue.see else return false
+  not kept.has(target) or clue.references.any(label => not kept.has(label))
+}
+
+fn carried_clue(clue: Clue, line: Str, change: Change) -> Listed {
+  text = change.renumber_clue(line, clue.label().direction) catch _ {
+    panic("this line has been read as a clue before")
+  }
+
+  Listed { label: change.kept[clue.label()], text }
+}
+
+fn carried_heading(heading: HeadingLine, line: Str, change: Change) -> Text {
+  if not heading.field.is_prose { return line }
+  (key, some(value)) = line.cut(':') else panic("a heading line has a key")
+  note = change.renumber_note(value) catch NumberTooLarge(_) {
+    panic("this line has been read as a note before")
+  }
+
+  "{key}:{note}"
+}
+
+fn unclued_line(label: Label, grid: Grid, states_lengths: Bool) -> Listed {
+  letters = grid.word(label)
+  var text = "{label.number}"
+  if states_lengths { text.add(" ({letters.char_count()})") }
+  if not letters.char_list().has(unfilled) { text.add(" = {letters}") }
+  Listed { label, text }
+}
+
+fn file_of(heading: [Text], rows: [Text], listed: [Listed]) -> Text {
+  top = if heading.is_empty() { "" } else { heading.join("\n") + "\n\n" }
+  sections = [
+    section(:grid, rows),
+    section(:across, list_of(:across, listed)),
+    section(:down, list_of(:down, listed)),
+  ]
+
+  top + sections.join("\n")
+}
+
+fn list_of(direction: Direction, listed: [Listed]) -> List<Text> {
+  listed.filter(line => line.label.direction == direction).map(line => line.text)
+}
+
+fn section(name: Section, lines: [Text]) -> Text {
+  var text = "{name.name_line}\n"
+  for line in lines { text.add("{line}\n") }
+  text
+}

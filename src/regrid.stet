@@ -4,8 +4,8 @@ import ./crossword { Crossword, Section, lines_of, read_crossword, tidied }
 import ./grid { Grid, Line, read_grid, unfilled }
 import ./heading { HeadingLine }
 import ./layout { Direction }
-import ./lengths { NumberTooLarge }
 import ./matching { Kept, kept_entries }
+import ./notices { Notice, doubts_in_clue, doubts_in_heading }
 import ./numbering { Label }
 import ./renumber { Change }
 
@@ -61,10 +61,12 @@ pub fn read_new_grid(contents: Str) -> NewGrid {
   NewGrid { grid: read_grid(lines), rows: lines.map(line => "{as_written[line.number - 1]}") }
 }
 
+pub data Regridded { file: Text, notices: List<Notice> }
+
 // A line of the new file, and the entry that it's listed under.
 data Listed { label: Label, text: Text }
 
-pub fn regrid(puzzle: OldPuzzle, new_grid: NewGrid) -> Text {
+pub fn regrid(puzzle: OldPuzzle, new_grid: NewGrid) -> Regridded {
   Crossword { heading, grid, clues, .. } = puzzle.crossword
   change = Change {
     before: grid.numbering,
@@ -73,20 +75,54 @@ pub fn regrid(puzzle: OldPuzzle, new_grid: NewGrid) -> Text {
   }
 
   dropped = dropped_lines(clues, change.kept)
-  remaining = clues.filter(clue => not dropped.has(clue.line))
-  var listed = remaining.map(clue => carried_clue(clue, puzzle.line(clue.line), change))
-
-  covered = Set.of(remaining.flat_map(clue => clue.entries).map(label => change.kept[label]))
-  states_lengths = clues.any(clue => clue.length is not none)
-  for label, _ in change.after.entries {
-    if not covered.has(label) {
-      listed.push(unclued_line(label, new_grid.grid, states_lengths))
+  var draft = Draft {}
+  {
+    for line in heading { draft.carry_heading(line, puzzle.line(line.line), change) }
+    for clue in clues {
+      if dropped.has(clue.line) {
+        draft.notices.push(:dropped(clue.line, clue.label()))
+      } else {
+        draft.carry_clue(clue, puzzle.line(clue.line), change)
+      }
     }
+  } catch _ {
+    panic("these lines have all been read before")
   }
 
-  listed.sort_by_int(line => line.label.number)
-  top = heading.map(line => carried_heading(line, puzzle.line(line.line), change))
-  file_of(top, new_grid.rows, listed)
+  states_lengths = clues.any(clue => clue.length is not none)
+  for label, _ in change.after.entries {
+    if draft.covered.has(label) { continue }
+    draft.listed.push(unclued_line(label, new_grid.grid, states_lengths))
+  }
+
+  draft.listed.sort_by_int(line => line.label.number)
+  draft.notices.sort_by(notice => notice.sort_key())
+  Regridded { file: file_of(draft.heading, new_grid.rows, draft.listed), notices: draft.notices }
+}
+
+// What has been carried over so far.
+type Draft {
+  heading: List<Text> = [],
+  listed: List<Listed> = [],
+  covered: Set<Label> = Set(),
+  notices: List<Notice> = [],
+}
+
+fn Draft.carry_heading(edit self, heading: HeadingLine, text: Str, change: Change) {
+  (key, some(value)) = text.cut(':') else panic("a heading line has a key")
+  @heading.push(if heading.field.is_prose { "{key}:{change.renumber_note(value)}" } else { text })
+  for number in doubts_in_heading(value, heading.field, change) {
+    @notices.push(:check_by_eye(heading.line, number))
+  }
+}
+
+fn Draft.carry_clue(edit self, clue: Clue, text: Str, change: Change) {
+  list = clue.label().direction
+  @listed.push(Listed { label: change.kept[clue.label()], text: change.renumber_clue(text, list) })
+  for label in clue.entries { @covered.add(change.kept[label]) }
+  for number in doubts_in_clue(text, list, change) {
+    @notices.push(:check_by_eye(clue.line, number))
+  }
 }
 
 fn dropped_lines(clues: [Clue], kept: Kept) -> Set<Int> {
@@ -110,24 +146,6 @@ fn needs_a_lost_entry(clue: Clue, kept: Kept) -> Bool {
   if clue.entries.any(label => not kept.has(label)) { return true }
   target = clue.see else return false
   not kept.has(target) or clue.references.any(label => not kept.has(label))
-}
-
-fn carried_clue(clue: Clue, line: Str, change: Change) -> Listed {
-  text = change.renumber_clue(line, clue.label().direction) catch _ {
-    panic("this line has been read as a clue before")
-  }
-
-  Listed { label: change.kept[clue.label()], text }
-}
-
-fn carried_heading(heading: HeadingLine, line: Str, change: Change) -> Text {
-  if not heading.field.is_prose { return line }
-  (key, some(value)) = line.cut(':') else panic("a heading line has a key")
-  note = change.renumber_note(value) catch NumberTooLarge(_) {
-    panic("this line has been read as a note before")
-  }
-
-  "{key}:{note}"
 }
 
 fn unclued_line(label: Label, grid: Grid, states_lengths: Bool) -> Listed {

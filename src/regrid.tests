@@ -1,4 +1,6 @@
-fn regridded(file: Str, rows: Str) -> Text { regrid(read_old_puzzle(file), read_new_grid(rows)) }
+fn regridded(file: Str, rows: Str) -> Text {
+  regrid(read_old_puzzle(file), read_new_grid(rows)).file
+}
 
 // The entries are 1 AT, 2 GO, 3 UP and 4 IF, and the clues start on line 4.
 fn file_with(across: [Str]) -> Text { "Grid:\nAT#GO#UP#IF\nAcross:\n{across.join("\n")}\nDown:" }

@@ -16,7 +16,7 @@ pub data Change { before: read Numbering, after: read Numbering, kept: Kept }
 data Lists { before: Direction, after: Direction }
 
 // Only a clue's wording can be taken for a "See" line.
-type Part = wording | note
+pub type Part = wording | note
 
 // The entry that each reference has to be read as, by the position of its number.
 type Targets = Map<Int, Label>
@@ -60,8 +60,7 @@ fn Change.renumber_head(self, tokens: [Token], head: Head, rest: Str, lists: Lis
 }
 
 fn Change.renumber(self, tokens: [Token], part: Part, lists: Lists) -> Text {
-  see = see_line_in(tokens, part)
-  mentions = if see.is_empty() { references_in(tokens) } else { see }
+  mentions = mentions_in(tokens, part)
   if mentions.is_empty() { return written(tokens) }
 
   var edits: Edits = Map(), targets: Targets = Map()
@@ -141,6 +140,11 @@ fn Change.see_line_mends(self, see: [Mention], targets: Targets, list: Direction
   }
 
   edits
+}
+
+pub fn mentions_in(tokens: [Token], part: Part) -> List<Mention> {
+  see = see_line_in(tokens, part)
+  if see.is_empty() { references_in(tokens) } else { see }
 }
 
 fn see_line_in(tokens: [Token], part: Part) -> List<Mention> {

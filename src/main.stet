@@ -6,21 +6,28 @@ import ./corrections { Correction, corrections_page }
 import ./crossword { Crossword, read_crossword }
 import ./pages { blank_page, solution_page }
 import ./proofread { proofread }
+import ./regrid { Regridded, read_new_grid, read_old_puzzle, regrid }
 import ./saving { Input, InputInTheWay, Pages, save_pages }
 
 // Proofreads a crossword. FILE holds its filled grid and its clues, and - is standard input.
 type Command =
-  | check(file: cli.FileOrDash)              // list the corrections
-  | blank(file: cli.FileOrDash)              // print the blank puzzle
-  | solution(file: cli.FileOrDash)           // print the solution
-  | save(file: cli.FileOrDash, SaveOptions)  // save all three in a folder
+  | check(file: cli.FileOrDash)                  // list the corrections
+  | blank(file: cli.FileOrDash)                  // print the blank puzzle
+  | solution(file: cli.FileOrDash)               // print the solution
+  | save(file: cli.FileOrDash, SaveOptions)      // save all three in a folder
+  | regrid(file: cli.FileOrDash, RegridOptions)  // print the file, fitted to a changed grid
 
 data SaveOptions {
   out: cli.File,  // the folder for blank.txt, solution.txt and corrections.txt
 }
 
+data RegridOptions {
+  grid: cli.FileOrDash,  // a file with just the rows of the new grid
+}
+
 Command is cli.Cli
 SaveOptions is cli.Cli { out as "-o --out FOLDER" }
+RegridOptions is cli.Cli { grid as "--grid NEW" }
 
 const exit_passed: u8 = 0
 const exit_needs_corrections: u8 = 1
@@ -43,42 +50,84 @@ fn report(exit_code: u8, message: Str) -> u8 {
   io.report(exit_code, "crossproof: {system.unquoted_line(message)}")
 }
 
-fn deliver(command: Command, input: Input, crossword: Crossword, corrections: [Correction]) {
-  match command {
-    :check(_) => print(corrections_page(corrections))
-    :blank(_) => print(blank_page(crossword))
-    :solution(_) => print(solution_page(crossword))
-    :save(_, options) => {
+fn report_lost_output(reason: io.Error) -> u8 {
+  report(exit_output_lost, "the output is incomplete: {reason}")
+}
+
+fn report_verdict(corrections: [Correction]) -> u8 {
+  if corrections.is_empty() { return exit_passed }
+  count = corrections.size.with_noun("correction", "corrections")
+  report(exit_needs_corrections, "not ready to publish: {count} to make")
+}
+
+type Output = corrections | blank | solution | all_three(folder: cli.File)
+
+fn deliver(output: Output, input: Input, crossword: Crossword, corrections: [Correction]) {
+  match output {
+    :corrections => print(corrections_page(corrections))
+    :blank => print(blank_page(crossword))
+    :solution => print(solution_page(crossword))
+    :all_three(folder) => {
       pages = Pages {
         blank: blank_page(crossword),
         solution: solution_page(crossword),
         corrections: corrections_page(corrections),
       }
 
-      save_pages(pages, options.out.path(), input)
+      save_pages(pages, folder.path(), input)
     }
   }
 }
 
 fn print(page: Str) { io.with_stdout(add => add(page)) }
 
-fn main() -> u8 {
-  command = cli.read<Command>("crossproof") catch e { return cli.report(e) }
-  file = match command {
-    :check(named) | :blank(named) | :solution(named) | :save(named, _) => named
-  }
-
+fn run_proofread(file: cli.FileOrDash, output: Output) -> u8 {
   (input, crossword) = load(file) catch e { return report(exit_bad_input, "{e}") }
   corrections = proofread(crossword)
-  deliver(command, input, crossword, corrections) catch e {
+  deliver(output, input, crossword, corrections) catch e {
     return match e {
       InputInTheWay(reason) => report(exit_bad_input, "{reason}")
-      io.Error(reason) => report(exit_output_lost, "the output is incomplete: {reason}")
+      io.Error(reason) => report_lost_output(reason)
     }
   }
 
-  if corrections.is_empty() { return exit_passed }
-  if command is :check(_) { return exit_needs_corrections }
-  count = corrections.size.with_noun("correction", "corrections")
-  report(exit_needs_corrections, "not ready to publish: {count} to make")
+  if output is :corrections and not corrections.is_empty() { return exit_needs_corrections }
+  report_verdict(corrections)
+}
+
+// With two inputs, a refusal has to say which one it's about.
+type BadInput { message: Text }
+
+fn load_named<T: Owned, E: Shown>(file: cli.FileOrDash, parse: fn(Str) -> T fails E) -> T {
+  name = if file.path() is none { "standard input (-)" } else { file.text() }
+  contents = io.reader_or_stdin(file.path()).read_all() catch e { fail BadInput { message: "{e}" } }
+  text = contents.utf8() else fail BadInput { message: "{name}: {NotUtf8 {}}" }
+  parse(text) catch e { fail BadInput { message: "{name}: {e}" } }
+}
+
+fn regrid_files(file: cli.FileOrDash, grid: cli.FileOrDash) -> Regridded {
+  if file.path() is none and grid.path() is none {
+    fail BadInput { message: "FILE and --grid can't both be standard input (-)" }
+  }
+
+  regrid(load_named(file, read_old_puzzle), load_named(grid, read_new_grid))
+}
+
+fn run_regrid(file: cli.FileOrDash, grid: cli.FileOrDash) -> u8 {
+  regridded = regrid_files(file, grid) catch e { return report(exit_bad_input, e.message) }
+  print(regridded.file) catch e { return report_lost_output(e) }
+  for notice in regridded.notices { io.print_error("crossproof: {notice}") }
+  crossword = read_crossword(regridded.file) catch e { panic("regrid wrote an unusable file: {e}") }
+  report_verdict(proofread(crossword))
+}
+
+fn main() -> u8 {
+  command = cli.read<Command>("crossproof") catch e { return cli.report(e) }
+  match command {
+    :check(file) => run_proofread(file, :corrections)
+    :blank(file) => run_proofread(file, :blank)
+    :solution(file) => run_proofread(file, :solution)
+    :save(file, options) => run_proofread(file, :all_three(options.out))
+    :regrid(file, options) => run_regrid(file, options.grid)
+  }
 }

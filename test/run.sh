@@ -86,3 +86,31 @@ sed 's/Like 1 across/On the XJ/' large.txt > leaky.txt
 expect_exit 1 "$PROGRAM" save leaky.txt --out pages/leaky
 expect_line pages/leaky/corrections.txt '125,000 corrections.'
 expect_no_letters pages/leaky/blank.txt
+
+# A change to the grid that can't be printed exits with 3.
+printf 'QZ\n' > new.txt
+code=0
+"$PROGRAM" regrid small.txt --grid new.txt > /dev/full 2> err || code=$?
+[ "$code" = 3 ]
+
+# Blacking out the second box shifts nearly every number.
+sed -n 2,501p large.txt | sed '1s/Q Z|/##/2; 2s/X_J_|/##/2' > new.txt
+expect_exit 0 "$PROGRAM" regrid large.txt --grid new.txt
+expect_line out '187497 See 187246'
+[ "$(grep -c 'dropped the clue' err)" = 4 ]
+
+# With other letters, all 250,000 lines are dropped.
+sed -n 2,501p large.txt | tr QJ AB > new.txt
+expect_exit 1 "$PROGRAM" regrid large.txt --grid new.txt
+expect_line out '187500 (2) = XB'
+[ "$(grep -c 'dropped the clue' err)" = 250000 ]
+[ "$(tail -n 1 err)" = 'crossproof: not ready to publish: 250,000 corrections to make' ]
+
+# Each of one line's 100,000 references has to be written in full.
+awk 'BEGIN {
+  printf "Note: Like"
+  for (count = 2; count < 100000; count++) printf " 1,"
+  print " 1 and 2 across\nGrid:\nQZ#XJ\nAcross:\n1 One\n2 Two\nDown:"
+}' > long.txt
+printf 'Q#XJ\nZ###\n' | expect_exit 0 "$PROGRAM" regrid long.txt --grid -
+[ "$(grep -o 1-Down out | wc -l)" -eq 99999 ]

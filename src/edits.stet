@@ -10,7 +10,7 @@ pub type Edit =
   | hide            // It gets a backslash.
   | set_apart       // It gets a space before it.
 
-// Each edit goes by the position of its number among the tokens.
+// Each edit goes by the position of its token, which is a number unless it's to be hidden.
 pub type Edits = Map<Int, Edit>
 
 pub fn edited(tokens: [Token], edits: Edits) -> Text {

@@ -2,7 +2,7 @@
 import ./clue { split_line }
 import ./edits { Edit, Edits, edited }
 import ./layout { Direction }
-import ./lengths { NumberTooLarge }
+import ./lengths { NumberTooLarge, last_length_in }
 import ./matching { Kept }
 import ./mentions {
   Head, Mention, ReferenceReader, may_be_reference, read_head, read_see, references_in,
@@ -26,10 +26,22 @@ pub fn Change.renumber_clue(self, line: Str, list: Direction) -> Text {
   tokens = tokenize(line)
   split = split_line(tokens, list)
   lists = Lists { before: list, after: @kept[split.head.first].direction }
-  rest = @renumber(tokens[split.head.size..split.wording_end], :wording, lists)
-    + @renumber(tokens[split.wording_end..split.answer_start], :note, lists)
-    + written(tokens[split.answer_start..])
+  wording = @renumber(tokens[split.head.size..split.wording_end], :wording, lists)
+  length = @renumber(tokens[split.wording_end..split.answer_start], :note, lists)
+  rest = kept_as_wording(wording, length) + length + written(tokens[split.answer_start..])
   @renumber_head(tokens[..split.head.size], split.head, rest, lists) + rest
+}
+
+// "(1-Across/5 down, in other words)" would be taken for a length, and what follows for the answer.
+fn kept_as_wording(take wording: Text, length: Str) -> Text {
+  if not wording.has('(') and not wording.has('[') { return wording }
+  loop {
+    tokens = tokenize(wording)
+    found = last_length_in(tokens + tokenize(length)) catch NumberTooLarge(_) { none }
+    start = found?.start else return wording
+    if start >= tokens.size { return wording }
+    wording = edited(tokens, Map.of_pairs([(start, Edit.hide)]))
+  }
 }
 
 // The text is what follows "Note:".

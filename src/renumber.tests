@@ -64,3 +64,9 @@ test "a number that wasn't a reference doesn't become one" {
   expect moved("7 See 2's; 6", "2d>1d") == `7 See 1-Down's; \6`
   expect moved("7 A 2-DOWN-4D-3 down", "2d>5a 3d>3d") == `7 A 5-Across-\4D- 3 down`
 }
+
+test "wording doesn't become a length" {
+  line = "7 Pet (5/2 down, in other words) of 5 across"
+  expect moved(line, "5a>1d 2d>2d") == `7 Pet \(1-Down/2 down, in other words) of 1-Down`
+  expect moved("{line} (4)", "5a>1d 2d>2d") == "7 Pet (1-Down/2 down, in other words) of 1-Down (4)"
+}

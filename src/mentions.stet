@@ -349,8 +349,9 @@ pub fn find_lost(tokens: [Token]) -> Int? {
 
   for at in 0..tokens.size {
     [open, word, close, ..] = tokens[at..] else break
-    if word.kind != :word or word.text != "lost" or word.follows_space { continue }
-    if open.is_one_of(["["]) and close.is_one_of(["]"]) and not close.follows_space { return at }
+    if open.kind != :mark or word.kind != :word or close.kind != :mark { continue }
+    if word.follows_space or close.follows_space { continue }
+    if open.text == "[" and word.text == "lost" and close.text == "]" { return at }
   }
 
   none

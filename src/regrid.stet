@@ -78,8 +78,8 @@ pub fn regrid(puzzle: OldPuzzle, new_grid: NewGrid) -> Regridded {
   var draft = Draft {}
   {
     for line in heading { draft.carry_heading(line, puzzle.line(line.line), change) }
-    for clue in clues {
-      if dropped.has(clue.line) {
+    for index, clue in clues {
+      if dropped.has(index) {
         draft.notices.push(:dropped(clue.line, clue.label()))
       } else {
         draft.carry_clue(clue, puzzle.line(clue.line), change)
@@ -125,9 +125,24 @@ fn Draft.carry_clue(edit self, clue: Clue, text: Str, change: Change) {
   }
 }
 
+// Returns their positions among the clues.
 fn dropped_lines(clues: [Clue], kept: Kept) -> Set<Int> {
+  // A real clue is dropped just when one of its own entries is lost.
+  claim every index, clue in clues {
+    if clue.see is none {
+      result.has(index) == any label in clue.entries { not kept.has(label) }
+    }
+  }
+
   var pending = List<Int>(), see_lines_to = Map<Label, List<Int>>()
   for index, clue in clues {
+    invariant are_see_lines(see_lines_to, clues)
+    invariant every at, other in clues {
+      if other.see is none {
+        pending.has(at) == (at < index and needs_a_lost_entry(other, kept))
+      }
+    }
+
     if clue.see is some(target) { see_lines_to.get_or_insert(target, []).push(index) }
     if needs_a_lost_entry(clue, kept) { pending.push(index) }
   }
@@ -135,11 +150,24 @@ fn dropped_lines(clues: [Clue], kept: Kept) -> Set<Int> {
   // A dropped line takes the "See" lines that lead to it.
   var dropped = Set<Int>()
   while pending.pop() is some(index) {
-    dropped.add(clues[index].line)
+    invariant are_see_lines(see_lines_to, clues)
+    invariant every at, clue in clues {
+      if clue.see is none {
+        (pending.has(at) or dropped.has(at)) == needs_a_lost_entry(clue, kept)
+      }
+    }
+
+    dropped.add(index)
     if see_lines_to.swap_remove(clues[index].label()) is some(see_lines) { pending += see_lines }
   }
 
   dropped
+}
+
+spec fn are_see_lines(positions: Map<Label, List<Int>>, clues: [Clue]) -> Bool {
+  every _, group in positions {
+    every at in group { 0 <= at < clues.size and clues[at].see is not none }
+  }
 }
 
 fn needs_a_lost_entry(clue: Clue, kept: Kept) -> Bool {

@@ -7,7 +7,8 @@
 - **May `regrid` add to a line, to keep it read the same way?** We put rule 12 before "the rest stays
   as written". A number that would turn into a reference gets a backslash, as in `see \5 [lost]`, and a
   word that would run into a direction gets a space, so "1and 5 down" may become "1-Across and 5 down".
-  Brackets that would turn into a length get a backslash too.
+  Brackets that would turn into a length get a backslash too, and a reference that would turn into
+  something like `B-52` gets a space.
 - **What if a reference in a length's note is lost?** It becomes `[lost]` like any other, even where the
   length then isn't read as one, as in `[7, two words, like [lost]]`. Until the editor mends that, an
   answer that follows with no `=` is taken for wording, so the clue is withheld.

@@ -1,18 +1,11 @@
 # Notes
 
 ## Open questions about the spec
-- **What happens to a hanging hyphen or a plural when `regrid` writes a reference in full?** We
-  replace just the number and its direction's word, and keep only an `'s`. So "1- and 5-Down" may
-  become "7-Across- and 5-Down", and "5-Downs" may become "7-Across".
-- **May `regrid` add to a line, to keep it read the same way?** We put rule 12 before "the rest stays
-  as written". A number that would turn into a reference gets a backslash, as in `see \5 [lost]`, and a
-  word that would run into a direction gets a space, so "1and 5 down" may become "1-Across and 5 down".
-  Brackets that would turn into a length get a backslash too, and a reference that would turn into
-  something like `B-52` gets a space.
-- **What if a reference in a length's note is lost?** It becomes `[lost]` like any other, even where the
-  length then isn't read as one, as in `[7, two words, like [lost]]`. Until the editor mends that, an
-  answer that follows with no `=` is taken for wording, so the clue is withheld.
-- **Is `[lost]` printed in the clue for LOST?** We put rule 6 first, so that clue is still withheld.
+- **What if the previous solution is today's, or a draft of it?** We put rule 6 first, and refuse OLD
+  with 2 if it has all of today's letters in the same squares, or if more than half of today's filled
+  entries are among its own. Fewer shared words are taken for chance, and printed. Is half the right line?
+- **What if OLD's title gives away one of today's answers?** We put rule 6 first here too. If it would
+  be withheld as today's title, the caption is just `Previous solution`. That isn't a correction.
 
 ## Rules that must always hold
 1. An entry is a run of two or more white squares that ends only at a black square, a bar or the
@@ -32,6 +25,8 @@
 12. When `regrid`'s output is read again, each kept clue is for the same words as before, and each
     reference names the same word as before or says `[lost]`.
 13. A puzzle never passes with a `[lost]` in a clue or a note, unless a backslash hides it.
+14. The previous solution has OLD's squares, bars, numbers and letters.
+15. `--previous` only adds to the end of the blank puzzle. Without it, nothing is added.
 
 ## Other rules that a user would notice
 - Each list of clues has to be in rising order, and each clue needs some wording.
@@ -86,12 +81,22 @@
   any breaks has to have that many. Each hyphen may count as a break or not. A note's first count is
   the one that's compared, and the number in "five-letter" or "2 down" isn't one.
 - Corrections come in this order: the grid's, each line's, and then the entries that have no clue.
-- `save` refuses to replace its own input, or a copy of it, and leaves the folder alone if the input
-  can't be read. If it's interrupted, some pages may be missing, and corrections.txt is always the
+- `save` refuses to replace FILE or OLD, or a copy of either, and leaves the folder alone if either
+  can't be used. If it's interrupted, some pages may be missing, and corrections.txt is always the
   last to appear.
 - `[lost]` counts only in small letters and with no spaces, anywhere in a note or on a clue's line, even
   in its answer. A line's first one is reported, in its place among the references that aren't in the
-  grid. A title or a setter's name may have one.
+  grid. A title or a setter's name may have one. A clue for LOST that says `[lost]` is withheld.
+- When `regrid` writes a reference in full or as `[lost]`, it keeps an `'s`, but not a plural or a hanging
+  hyphen. A hyphen straight after a number with no direction hangs, unless it leads into another hyphen
+  or a word other than "and", "or", "to" or "through". So the one in "see 5-letter words" stays.
+- `regrid` adds a backslash or a space where a line would otherwise be misread. A number that would
+  turn into a reference gets a backslash, as in `see \5 [lost]`, and so do brackets that would turn into
+  a length. A word that would run into a direction gets a space, and so does a reference that would
+  turn into something like `B-52`.
+- A lost reference in a length's note becomes `[lost]`, even where the length then isn't read as one, as
+  in `[7, two words, like [lost]]`. Until that's mended, an answer that follows with no `=` is taken
+  for wording, so the clue is withheld.
 - `regrid` drops a `See` line if any dropped line was listed under the entry that it leads to, even
   another `See` line.
 - When a clue moves to the other list, its first number is written in full if its direction would
@@ -100,3 +105,5 @@
   order. Any run of digits that isn't read as a reference counts, even in `B12`, `2-1` or `007`.
 - `regrid` leaves out NEW's blank lines. Outside the grid, it joins a letter and its accent into one
   character, as the pages do. If several of FILE's clues can't be used, it names the first.
+- OLD's grid is printed even if it has no entries, or a white square that's in none. If FILE and OLD
+  both can't be used, the message is about FILE.

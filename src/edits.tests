@@ -16,13 +16,35 @@ test "a direction goes with its number, and an 's stays" {
   expect with_edit(line, :lost) == `\9 ([lost]` + rest
 }
 
-test "a hanging hyphen stays, and a plural doesn't" {
-  expect with_edit("1- and 5-Across", seven_down) == "7-Down- and 5-Across"
+test "a hanging hyphen goes with its number, unless only the digits change" {
+  hyphen = each("-", "\u{2010}", "\u{2011}", "–")
+  rest =
+    each(" and 5-Across", " OR [lost]", ", 4- & 5A", "/5A", " 5A", " [lost]", " to 5A", ")", "")
+  line = "see 1{hyphen}{rest}"
+  expect with_edit(line, :digits(7)) == "see 7{hyphen}{rest}"
+  expect with_edit(line, seven_down) == "see 7-Down{rest}"
+  expect with_edit(line, :lost) == "see [lost]{rest}"
+}
+
+test "any other hyphen stays" {
+  (reference, rest) = each(
+    ("5", "-letter words"),
+    ("5", `-\letter words`),
+    ("5", "– a pet"),
+    ("5", "--a pet"),
+    ("5", " - and 6"),
+    ("5-Across", "- and 6"),
+  )
+  expect with_edit("see {reference}{rest}", seven_down) == "see 7-Down{rest}"
+  expect with_edit("see {reference}{rest}", :lost) == "see [lost]{rest}"
+}
+
+test "a plural goes with its direction" {
   expect with_edit("Two 5-Acrosses", seven_down) == "Two 7-Down"
 }
 
 test "a direction doesn't run into the next word" {
-  expect with_edit("1and 5 across", seven_down) == "7-Down and 5 across"
+  expect with_edit(each("1and 5 across", "1-and 5 across"), seven_down) == "7-Down and 5 across"
   expect with_edit("see 1'n", seven_down) == "see 7-Down 'n"
 }
 

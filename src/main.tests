@@ -621,6 +621,57 @@ test "regrid writes a reference in full if its digits would be misread" with sce
   ])
 }
 
+test "regrid replaces a hanging hyphen along with its reference" with scenarios {
+  file = """
+    Note: 1-, 4- and 5-Across are a set
+
+    Grid:
+    NIGHT
+    O#U#R
+    TRADE
+    E#R#A
+    SIDED
+
+    Across:
+    1 Dark hours (5)
+    4 Buy and sell (5)
+    5 Allied oneself (5)
+
+    Down:
+    1 Jottings that cross 1- and 4-Across (5)
+    2 Sentry between 1- and 3-Down (5)
+    3 Part of a tyre (5)
+
+    """
+
+  expected = """
+    Note: 1-Across, [lost] and 5-Across are a set
+
+    Grid:
+    NIGHT
+    O#U#R
+    TRACE
+    E#R#A
+    SIDED
+
+    Across:
+    1 Dark hours (5)
+    4 (5) = TRACE
+    5 Allied oneself (5)
+
+    Down:
+    1 Jottings that cross 1-Across and [lost] (5)
+    2 Sentry between 1- and 3-Down (5)
+    3 Part of a tyre (5)
+
+    """
+
+  expect_regrid(file, "NIGHT\nO#U#R\nTRACE\nE#R#A\nSIDED\n", 1, expected, [
+    "line 12: dropped the clue for 4 across",
+    "not ready to publish: 3 corrections to make",
+  ])
+}
+
 test "regrid follows an entry that has moved, unless it has a twin" with scenarios {
   file = """
     Grid:

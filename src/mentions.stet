@@ -304,6 +304,19 @@ fn is_hyphen(token: Token) -> Bool { not token.follows_space and token.is_dash()
 // Returns the position that follows this number, and its direction if it has one.
 pub fn end_of_mention(tokens: [Token], at: Int) -> Int { suffix_of(tokens, at)?.end else (at + 1) }
 
+// Whether this number's hyphen stands for a direction, as in "1- and 5-Down". In "see 5-letter
+// words" or "see 5--a pet", it belongs to the wording.
+pub fn has_hanging_hyphen(tokens: [Token], at: Int) -> Bool {
+  if not (tokens.get(at + 1) is some(mark) and is_hyphen(mark)) { return false }
+  next = tokens.get(at + 2) else return true
+  match next.kind {
+    :word => next.is_one_of(["and", "or", "to", "through"])
+    :number => next.follows_space
+    :mark => not is_hyphen(next)
+    :literal => false
+  }
+}
+
 // Reads the direction in "5 down", "5-Down", "5dn" or "5d", given the position of the number.
 fn suffix_of(tokens: [Token], number_at: Int) -> Suffix? {
   require number_at >= 0

@@ -40,6 +40,17 @@ test "references are renumbered from the right" {
   expect moved("{opening} 2 and 3 down", "2d>1a 3d>4d") == "{opening} 1-Across and 4 down"
 }
 
+test "a hanging hyphen stays only while it stands for the right direction" {
+  line = "7 Like 1- and 2-Down"
+  expect moved(line, "1d>3d 2d>4d") == "7 Like 3- and 4-Down"
+  expect moved(line, "1d>5a 2d>6a") == "7 Like 5- and 6-Across"
+  expect moved(line, "1d>5a 2d>2d") == "7 Like 5-Across and 2-Down"
+  expect moved(line, "1d>1d 2d>6a") == "7 Like 1-Down and 6-Across"
+  expect moved(line, "2d>2d") == "7 Like [lost] and 2-Down"
+  expect moved(line, "1d>1d") == "7 Like 1-Down and [lost]"
+  expect moved("7 See 1- and 2-Down", "1d>5a 2d>2d") == "7 See 5-Across and 2-Down"
+}
+
 test "a reference that would no longer be read is written in full" {
   expect moved("7 A 4D, 4d or 4D's", "4d>3d") == "7 A 3-Down, 3d or 3D's"
   expect moved("7 Like 5,2 down", "5a>6a") == "7 Like 6-Across,[lost]"

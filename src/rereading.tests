@@ -33,7 +33,7 @@ fn new_rows(edit rng: random.Rng) -> Text {
 
 const directions = [
   "", "", "", "", "", "", " across", " down", "-Across", "-DOWN", " Down", "A", "D", "d", "ac",
-  "'s", "D's", " down’s", "-Downs", "-", "'d",
+  "'s", "D's", " down’s", "-Downs", "-", "-", "–", "'d",
 ]
 
 const joints = [
@@ -43,6 +43,7 @@ const joints = [
   " & ",
   " and ",
   " or ",
+  " to ",
   ", and ",
   " ",
   "-",

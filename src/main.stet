@@ -5,6 +5,7 @@ import system
 import ./corrections { Correction, corrections_page }
 import ./crossword { Crossword, read_crossword }
 import ./pages { blank_page, solution_page }
+import ./previous { Previous, read_previous }
 import ./proofread { proofread }
 import ./regrid { Regridded, read_new_grid, read_old_puzzle, regrid }
 import ./saving { Input, InputInTheWay, Pages, save_pages }
@@ -12,10 +13,14 @@ import ./saving { Input, InputInTheWay, Pages, save_pages }
 // Proofreads a crossword. FILE holds its filled grid and its clues, and - is standard input.
 type Command =
   | check(file: cli.FileOrDash)                  // list the corrections
-  | blank(file: cli.FileOrDash)                  // print the blank puzzle
+  | blank(file: cli.FileOrDash, BlankOptions)    // print the blank puzzle
   | solution(file: cli.FileOrDash)               // print the solution
   | save(file: cli.FileOrDash, SaveOptions)      // save all three in a folder
   | regrid(file: cli.FileOrDash, RegridOptions)  // print the file, fitted to a changed grid
+
+data BlankOptions {
+  previous: cli.FileOrDash?,  // the last puzzle's file, whose solution goes under the blank puzzle
+}
 
 data SaveOptions {
   out: cli.File,  // the folder for blank.txt, solution.txt and corrections.txt
@@ -26,6 +31,7 @@ data RegridOptions {
 }
 
 Command is cli.Cli
+BlankOptions is cli.Cli { previous as "--previous OLD" }
 SaveOptions is cli.Cli { out as "-o --out FOLDER" }
 RegridOptions is cli.Cli { grid as "--grid NEW" }
 
@@ -62,10 +68,16 @@ fn report_verdict(corrections: [Correction]) -> u8 {
 
 type Output = corrections | blank | solution | all_three(folder: cli.File)
 
-fn deliver(output: Output, input: Input, crossword: Crossword, corrections: [Correction]) {
+fn deliver(
+  output: Output,
+  input: Input,
+  crossword: Crossword,
+  previous: Previous?,
+  corrections: [Correction],
+) {
   match output {
     :corrections => print(corrections_page(corrections))
-    :blank => print(blank_page(crossword))
+    :blank => print(blank_page(crossword, previous))
     :solution => print(solution_page(crossword))
     :all_three(folder) => {
       pages = Pages {
@@ -81,10 +93,19 @@ fn deliver(output: Output, input: Input, crossword: Crossword, corrections: [Cor
 
 fn print(page: Str) { io.with_stdout(add => add(page)) }
 
-fn run_proofread(file: cli.FileOrDash, output: Output) -> u8 {
+fn run_proofread(file: cli.FileOrDash, output: Output, old_file: cli.FileOrDash? = none) -> u8 {
+  if file.path() is none and old_file is some(other) and other.path() is none {
+    return report(exit_bad_input, "FILE and --previous can't both be standard input (-)")
+  }
+
   (input, crossword) = load(file) catch e { return report(exit_bad_input, "{e}") }
+  var previous: Previous? = none
+  if old_file is some(other) {
+    previous = load_named(other, read_previous) catch e { return report(exit_bad_input, e.message) }
+  }
+
   corrections = proofread(crossword)
-  deliver(output, input, crossword, corrections) catch e {
+  deliver(output, input, crossword, previous, corrections) catch e {
     return match e {
       InputInTheWay(reason) => report(exit_bad_input, "{reason}")
       io.Error(reason) => report_lost_output(reason)
@@ -125,7 +146,7 @@ fn main() -> u8 {
   command = cli.read<Command>("crossproof") catch e { return cli.report(e) }
   match command {
     :check(file) => run_proofread(file, :corrections)
-    :blank(file) => run_proofread(file, :blank)
+    :blank(file, options) => run_proofread(file, :blank, options.previous)
     :solution(file) => run_proofread(file, :solution)
     :save(file, options) => run_proofread(file, :all_three(options.out))
     :regrid(file, options) => run_regrid(file, options.grid)

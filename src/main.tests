@@ -737,3 +737,128 @@ test "regrid prints nothing if an input can't be used, and names it" with scenar
       == refusal("FILE and --grid can't both be standard input (-)")
   })
 }
+
+const barred: Str = embed "../examples/barred.txt"
+
+const barred_grid = """
+  ┏━━━┯━━━┯━━━┯━━━┓
+  ┃1  │2  │3  │4  ┃
+  ┃ L │ A │ M │ P ┃
+  ┠───╁───┼───╁───┨
+  ┃   ┃5  │   ┃   ┃
+  ┃ A ┃ G │ O ┃ A ┃
+  ┠───╀───┼───╂───┨
+  ┃6  │   │   ┃   ┃
+  ┃ T │ E │ A ┃ G ┃
+  ┠───╆━━━┽───╀───┨
+  ┃   ┃7  │   │   ┃
+  ┃ E ┃ O │ N │ E ┃
+  ┗━━━┻━━━┷━━━┷━━━┛
+
+  """
+
+const blocked_over_barred = "{blocked_blank}\nPrevious solution: Late Tea\n\n{barred_grid}"
+
+const untitled = """
+  Setter: Wren
+  Note: All answers are in the dictionary.
+
+  Grid:
+  CABIN
+  H#L#U
+  ALOFT
+  R#O#T
+  MUMMY
+
+  Across:
+  1 Log hut (5)
+  4 High up (5)
+  5 Wrapped pharaoh (5)
+
+  Down:
+  1 Amulet (5)
+  2 Flower (5)
+  3 Like praline (5)
+
+  """
+
+const untitled_grid = """
+  ┏━━━┯━━━┯━━━┯━━━┯━━━┓
+  ┃1  │   │2  │   │3  ┃
+  ┃ C │ A │ B │ I │ N ┃
+  ┠───┼───┼───┼───┼───┨
+  ┃   │███│   │███│   ┃
+  ┃ H │███│ L │███│ U ┃
+  ┠───┼───┼───┼───┼───┨
+  ┃4  │   │   │   │   ┃
+  ┃ A │ L │ O │ F │ T ┃
+  ┠───┼───┼───┼───┼───┨
+  ┃   │███│   │███│   ┃
+  ┃ R │███│ O │███│ T ┃
+  ┠───┼───┼───┼───┼───┨
+  ┃5  │   │   │   │   ┃
+  ┃ M │ U │ M │ M │ Y ┃
+  ┗━━━┷━━━┷━━━┷━━━┷━━━┛
+
+  """
+
+test "the previous solution goes under the blank puzzle" with scenarios {
+  expected = CommandResult { stdout: blocked_over_barred }
+  with_tool(() => {
+    write_file("monday.txt", barred)
+    expect run_command("blank blocked.txt --previous monday.txt") == expected
+    expect run_command("blank - --previous monday.txt", input: blocked) == expected
+    expect run_command("blank blocked.txt --previous -", input: barred) == expected
+    expect run_command("blank blocked.txt --previous -", input: untitled)
+      == CommandResult { stdout: "{blocked_blank}\nPrevious solution\n\n{untitled_grid}" }
+  })
+}
+
+test "the previous puzzle's mistakes aren't corrections" with scenarios {
+  faulty = barred
+    .replace("Title: Late Tea", "Title:\nTitle: Tea   for \\2\nTitle: Second Sitting")
+    .replace("Leave (2)", "Leave for 9 down (3)")
+    .replace("7 Single (3)\n", each("", "No number\n", "99999999999 Too large\n"))
+  with_tool(() => {
+    write_file("monday.txt", faulty)
+    expect run_command("blank - --previous monday.txt", input: blocked)
+      == CommandResult { stdout: blocked_over_barred.replace("Late Tea", "Tea for 2") }
+  })
+}
+
+test "today's mistakes still are" with scenarios {
+  faulty = blocked.replace("sell (5)", "sell (6)")
+  with_tool(() => {
+    write_file("today.txt", faulty)
+    write_file("monday.txt", barred)
+    expect run_command("blank today.txt --previous monday.txt") == CommandResult {
+      exit_code: 1,
+      stdout: blocked_over_barred.replace("sell (5)", "sell (6)"),
+      stderr: "crossproof: not ready to publish: 1 correction to make\n",
+    }
+  })
+}
+
+test "blank prints nothing if the previous puzzle can't be used, and names it" with scenarios {
+  with_tool(() => {
+    write_file("monday.txt", untitled.replace("MUMMY", "M?MMY"))
+    expect run_command("blank blocked.txt --previous monday.txt")
+      == refusal("monday.txt: the grid isn't filled: row 5, column 2 is a ?")
+    expect run_command("blank blocked.txt --previous x") == refusal("\"x\": no such file or folder")
+    expect run_command("blank blocked.txt --previous -", input: [0xff])
+      == refusal("standard input (-): the file isn't UTF-8 text")
+    expect run_command("blank blocked.txt --previous -", input: "Date: Monday\n{barred}")
+      == refusal("standard input (-): line 1: expected Title:, Setter:, Note: or Grid:")
+    expect run_command("blank - --previous -", input: blocked)
+      == refusal("FILE and --previous can't both be standard input (-)")
+  })
+}
+
+test "the other commands don't take --previous" with scenarios {
+  command = each("check blocked.txt", "solution blocked.txt", "regrid blocked.txt --grid new.txt")
+  with_tool(() => {
+    write_file("new.txt", "AB")
+    outcome = run_command("{command} --previous -", input: barred)
+    expect outcome.exit_code == 2 and outcome.stdout == "" and outcome.stderr.contains("--previous")
+  })
+}

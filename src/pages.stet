@@ -8,6 +8,7 @@ import ./heading { HeadingLine }
 import ./layout { Direction }
 import ./numbering { Numbering }
 import ./picture { blank_picture, solution_picture }
+import ./previous { Previous }
 import ./rules { is_sound }
 
 const withheld: Str = "[withheld]"
@@ -15,10 +16,20 @@ const withheld: Str = "[withheld]"
 // All that the blank puzzle is made from. It has neither the grid's letters nor the answers.
 data Puzzle { heading: List<Text>, numbering: Numbering, clues: List<(Direction, Printed)> }
 
-pub fn blank_page(crossword: Crossword) -> Text {
+pub fn blank_page(crossword: Crossword, previous: Previous? = none) -> Text {
   claim result.contains(draw(blank_picture(crossword.grid.numbering)))
 
-  puzzle_of(crossword).page()
+  var text = puzzle_of(crossword).page()
+  if previous is some(last) {
+    text.add("\n{caption(last)}\n\n{draw(solution_picture(last.grid))}")
+  }
+
+  text
+}
+
+fn caption(previous: Previous) -> Text {
+  title = previous.title else return "Previous solution"
+  "Previous solution: {title.printed}"
 }
 
 fn puzzle_of(crossword: Crossword) -> Puzzle {

@@ -1,5 +1,6 @@
 import ./crossword { read_crossword }
 import ./helpers { pick }
+import ./previous { read_previous }
 
 fn blank_of(grid: Str, across: Str) -> Text {
   blank_page(read_crossword("Grid:\n{grid}\nAcross:\n{across}\nDown:"))
@@ -141,3 +142,19 @@ test "a line that spells an answer out is withheld, wherever it is and whatever 
     }
   }
 }
+
+fn caption_for(heading: Str) -> Text {
+  caption(read_previous("{heading}\nGrid:\nDOG\nAcross:\nDown:"))
+}
+
+test "the caption has the first title that isn't empty, as the solution prints it" {
+  (heading, title) = each(
+    ("Setter: Wren\nNote: Hard\nTitle: \u{a0}\ntitle:Tea\nTitle: Toast", "Tea"),
+    ("Title: A \t B\u{1b}C", "A B\u{fffd}C"),
+    (`Title: \2 \\ 3 \`, `2 \ 3 \`),
+    ("Title: No. 1 is DOG", "No. 1 is DOG"),
+  )
+  expect caption_for(heading) == "Previous solution: {title}"
+}
+
+expect caption_for(each("", "Title:", "Setter: Wren\nNote: Hard")) == "Previous solution"

@@ -1,7 +1,8 @@
-// Reads every character of the two printed grids back, and compares them with the setter's file.
+// Reads every character of the printed grids back, and compares them with the setter's file.
 import random
 import ./crossword { read_crossword }
 import ./pages { blank_page, solution_page }
+import ./previous { read_previous }
 
 // A black square has no letter.
 data Cell { letter: Char?, bar_right: Bool, bar_below: Bool }
@@ -142,4 +143,23 @@ test "so they do when the numbers have four digits" {
   plan = random_plan(70, 60, 10, 30, 1)
   expect plan.numbers().size > 1000
   expect_both_pictures(plan)
+}
+
+test "the previous solution has its own numbers, bars, black squares and letters" (
+  width: Side,
+  height: Side,
+  blacks: Percent,
+  bars: Percent,
+  seed: u64,
+) {
+  var plan = random_plan(width, height, blacks, bars, seed)
+  for edit row in plan.rows {
+    for edit cell in row {
+      if cell.letter == '?' { cell.letter = 'Q' }
+    }
+  }
+
+  today = read_crossword("Grid:\nΨΩ\nAcross:\n1 Last letters\nDown:")
+  page = blank_page(today, read_previous(plan.file()))
+  expect_picture(page.trim_prefix("{blank_page(today)}\nPrevious solution\n\n"), plan, true)
 }

@@ -23,7 +23,8 @@ data BlankOptions {
 }
 
 data SaveOptions {
-  out: cli.File,  // the folder for blank.txt, solution.txt and corrections.txt
+  out: cli.File,              // the folder for blank.txt, solution.txt and corrections.txt
+  previous: cli.FileOrDash?,  // the last puzzle's file, whose solution goes in blank.txt
 }
 
 data RegridOptions {
@@ -32,7 +33,7 @@ data RegridOptions {
 
 Command is cli.Cli
 BlankOptions is cli.Cli { previous as "--previous OLD" }
-SaveOptions is cli.Cli { out as "-o --out FOLDER" }
+SaveOptions is cli.Cli { out as "-o --out FOLDER", previous as "--previous OLD" }
 RegridOptions is cli.Cli { grid as "--grid NEW" }
 
 const exit_passed: u8 = 0
@@ -46,10 +47,24 @@ NotUtf8 is Shown {
   fn text(self) -> Text { "the file isn't UTF-8 text" }
 }
 
-fn load(file: cli.FileOrDash) -> (Input, Crossword) {
+// What the pages are made from.
+data Sources { inputs: List<Input>, crossword: Crossword, previous: Previous? }
+
+fn load(file: cli.FileOrDash, old_file: cli.FileOrDash?) -> Sources {
+  if file.path() is none and old_file is some(other) and other.path() is none {
+    fail BadInput { message: "FILE and --previous can't both be standard input (-)" }
+  }
+
   contents = io.reader_or_stdin(file.path()).read_all()
   crossword = read_crossword(contents.utf8() else fail NotUtf8 {})
-  (Input { path: file.path(), contents }, crossword)
+  var inputs: List<Input> = [Input { name: "the input", path: file.path(), contents }]
+  last = old_file else return Sources { inputs, crossword, previous: none }
+  previous = load_named(last, text => {
+    inputs.push(Input { name: name_of(last), path: last.path(), contents: text.bytes })
+    read_previous(text)
+  })
+
+  Sources { inputs, crossword, previous }
 }
 
 fn report(exit_code: u8, message: Str) -> u8 {
@@ -68,25 +83,20 @@ fn report_verdict(corrections: [Correction]) -> u8 {
 
 type Output = corrections | blank | solution | all_three(folder: cli.File)
 
-fn deliver(
-  output: Output,
-  input: Input,
-  crossword: Crossword,
-  previous: Previous?,
-  corrections: [Correction],
-) {
+fn deliver(output: Output, sources: Sources, corrections: [Correction]) {
+  Sources { inputs, crossword, previous } = sources
   match output {
     :corrections => print(corrections_page(corrections))
     :blank => print(blank_page(crossword, previous))
     :solution => print(solution_page(crossword))
     :all_three(folder) => {
       pages = Pages {
-        blank: blank_page(crossword),
+        blank: blank_page(crossword, previous),
         solution: solution_page(crossword),
         corrections: corrections_page(corrections),
       }
 
-      save_pages(pages, folder.path(), input)
+      save_pages(pages, folder.path(), inputs)
     }
   }
 }
@@ -94,18 +104,9 @@ fn deliver(
 fn print(page: Str) { io.with_stdout(add => add(page)) }
 
 fn run_proofread(file: cli.FileOrDash, output: Output, old_file: cli.FileOrDash? = none) -> u8 {
-  if file.path() is none and old_file is some(other) and other.path() is none {
-    return report(exit_bad_input, "FILE and --previous can't both be standard input (-)")
-  }
-
-  (input, crossword) = load(file) catch e { return report(exit_bad_input, "{e}") }
-  var previous: Previous? = none
-  if old_file is some(other) {
-    previous = load_named(other, read_previous) catch e { return report(exit_bad_input, e.message) }
-  }
-
-  corrections = proofread(crossword)
-  deliver(output, input, crossword, previous, corrections) catch e {
+  sources = load(file, old_file) catch e { return report(exit_bad_input, "{e}") }
+  corrections = proofread(sources.crossword)
+  deliver(output, sources, corrections) catch e {
     return match e {
       InputInTheWay(reason) => report(exit_bad_input, "{reason}")
       io.Error(reason) => report_lost_output(reason)
@@ -119,8 +120,16 @@ fn run_proofread(file: cli.FileOrDash, output: Output, old_file: cli.FileOrDash?
 // With two inputs, a refusal has to say which one it's about.
 type BadInput { message: Text }
 
+BadInput is Shown {
+  fn text(self) -> Text { @message }
+}
+
+fn name_of(file: cli.FileOrDash) -> Str {
+  if file.path() is none { "standard input (-)" } else { file.text() }
+}
+
 fn load_named<T: Owned, E: Shown>(file: cli.FileOrDash, parse: fn(Str) -> T fails E) -> T {
-  name = if file.path() is none { "standard input (-)" } else { file.text() }
+  name = name_of(file)
   contents = io.reader_or_stdin(file.path()).read_all() catch e { fail BadInput { message: "{e}" } }
   text = contents.utf8() else fail BadInput { message: "{name}: {NotUtf8 {}}" }
   parse(text) catch e { fail BadInput { message: "{name}: {e}" } }
@@ -148,7 +157,7 @@ fn main() -> u8 {
     :check(file) => run_proofread(file, :corrections)
     :blank(file, options) => run_proofread(file, :blank, options.previous)
     :solution(file) => run_proofread(file, :solution)
-    :save(file, options) => run_proofread(file, :all_three(options.out))
+    :save(file, options) => run_proofread(file, :all_three(options.out), options.previous)
     :regrid(file, options) => run_regrid(file, options.grid)
   }
 }

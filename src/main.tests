@@ -862,3 +862,36 @@ test "the other commands don't take --previous" with scenarios {
     expect outcome.exit_code == 2 and outcome.stdout == "" and outcome.stderr.contains("--previous")
   })
 }
+
+test "save puts the previous solution in blank.txt alone" with scenarios {
+  with_tool(() => {
+    write_file("monday.txt", barred)
+    expect run_command("save blocked.txt --out pages --previous monday.txt") == CommandResult {}
+    expect read_file("pages/blank.txt") == blocked_over_barred
+    expect read_file("pages/solution.txt") == blocked_solution
+    expect read_file("pages/corrections.txt") == "No corrections.\n"
+  })
+}
+
+test "save leaves the folder alone if the previous puzzle can't be used" with scenarios {
+  with_tool(() => {
+    _ = run_command("save - --out pages", input: unclued)
+    before = page_names.map(name => read_file("pages/{name}"))
+    write_file("monday.txt", untitled.replace("ALOFT", "ALOF"))
+    expect run_command("save blocked.txt --out pages --previous monday.txt")
+      == refusal("monday.txt: line 7: this row has 4 squares, but the first has 5")
+    expect page_names.map(name => read_file("pages/{name}")) == before
+  })
+}
+
+test "save doesn't replace the previous puzzle's file" with scenarios {
+  page = each(page_names)
+  with_tool(() => {
+    write_file(page, barred)
+    expect run_command("save blocked.txt --out . --previous ./{page}")
+      == refusal("./{page} is the folder's {page}, which would be replaced")
+    expect run_command("save blocked.txt --out . --previous -", input: barred)
+      == refusal("standard input (-) is the folder's {page}, which would be replaced")
+    expect read_file(page) == barred
+  })
+}

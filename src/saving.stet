@@ -3,18 +3,18 @@ import io
 
 pub data Pages { blank: Text, solution: Text, corrections: Text }
 
-// What the pages were made from. Standard input has no path.
-pub data Input { path: Path?, contents: List<u8> }
+// A file that the pages were made from, and what a message calls it. Standard input has no path.
+pub data Input { name: Text, path: Path?, contents: List<u8> }
 
-pub type InputInTheWay { name: Text }
+pub type InputInTheWay { input: Text, page: Text }
 
 pub InputInTheWay is Shown {
-  fn text(self) -> Text { "the input is the folder's {@name}, which would be replaced" }
+  fn text(self) -> Text { "{@input} is the folder's {@page}, which would be replaced" }
 }
 
 // However this is interrupted, the folder never mixes the pages of two runs, and it only has the
 // corrections if it has the other two.
-pub fn save_pages(pages: Pages, folder: Path, input: Input) {
+pub fn save_pages(pages: Pages, folder: Path, inputs: [Input]) {
   files = [
     ("blank.txt", pages.blank[..]),
     ("solution.txt", pages.solution[..]),
@@ -24,7 +24,9 @@ pub fn save_pages(pages: Pages, folder: Path, input: Input) {
   io.make_folders(folder)
   _lock = io.lock("{folder}/")
   for (name, _) in files {
-    if input.may_be("{folder}/{name}") { fail InputInTheWay { name } }
+    for input in inputs {
+      if input.may_be("{folder}/{name}") { fail InputInTheWay { input: input.name, page: name } }
+    }
   }
 
   for (name, _) in reverse files { io.remove("{folder}/{name}") }

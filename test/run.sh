@@ -27,6 +27,11 @@ expect_line out "grid: row 1, column 3 isn't part of any entry"
 expect_exit 2 "$PROGRAM" check missing.txt
 expect_exit 0 "$PROGRAM" --help
 
+# A previous puzzle that can't be used doesn't even make the folder.
+printf 'Grid:\nAB\nAcross:\n1 Wording\nDown:\n' > today.txt
+expect_exit 2 "$PROGRAM" save today.txt --out unmade --previous missing.txt
+[ ! -e unmade ]
+
 # Whichever page's name the input has, and however it arrives, save leaves the folder alone.
 for page in blank.txt solution.txt corrections.txt; do
   rm -rf kept && mkdir kept && cp small.txt "kept/$page"
@@ -34,6 +39,7 @@ for page in blank.txt solution.txt corrections.txt; do
   ln -sf "kept/$page" soft.txt
   for name in "kept/$page" hard.txt soft.txt; do
     expect_exit 2 "$PROGRAM" save "$name" --out kept
+    expect_exit 2 "$PROGRAM" save today.txt --out kept --previous "$name"
   done
   expect_exit 2 "$PROGRAM" save - --out kept < "kept/$page"
   cat "kept/$page" | expect_exit 2 "$PROGRAM" save - --out kept
@@ -69,6 +75,14 @@ expect_line pages/today/corrections.txt 'No corrections.'
 expect_line pages/today/blank.txt '187500 See 187249'
 expect_line pages/today/solution.txt '187500 XJ'
 expect_no_letters pages/today/blank.txt
+
+# The previous puzzle is just as large.
+tr QZXJ BCEF < large.txt > last.txt
+expect_exit 0 "$PROGRAM" solution last.txt
+{ cat pages/today/blank.txt; printf '\nPrevious solution\n'; sed -n 2,1503p out; } > expected.txt
+expect_exit 0 "$PROGRAM" save large.txt --out pages/both --previous last.txt
+cmp expected.txt pages/both/blank.txt
+cmp pages/today/solution.txt pages/both/solution.txt
 
 sed 's/(2,2)/(2,3)/' large.txt > faulty.txt
 expect_exit 1 "$PROGRAM" check faulty.txt

@@ -61,7 +61,7 @@ fn load(file: cli.FileOrDash, old_file: cli.FileOrDash?) -> Sources {
   last = old_file else return Sources { inputs, crossword, previous: none }
   previous = load_named(last, text => {
     inputs.push(Input { name: name_of(last), path: last.path(), contents: text.bytes })
-    read_previous(text)
+    read_previous(text, crossword)
   })
 
   Sources { inputs, crossword, previous }

@@ -895,3 +895,16 @@ test "save doesn't replace the previous puzzle's file" with scenarios {
     expect read_file(page) == barred
   })
 }
+
+test "today's solution isn't printed as the previous one" with scenarios {
+  command = each("blank blocked.txt", "save blocked.txt --out pages")
+  with_tool(() => {
+    write_file("draft.txt", blocked.replace("T R A D E", "T R A C E"))
+    for name in ["blocked.txt", "draft.txt"] {
+      expect run_command("{command} --previous {name}")
+        == refusal("{name}: its grid would give away today's solution")
+    }
+
+    expect read_file("pages/blank.txt") is none
+  })
+}

@@ -29,7 +29,7 @@ pub fn blank_page(crossword: Crossword, previous: Previous? = none) -> Text {
 
 fn caption(previous: Previous) -> Text {
   title = previous.title else return "Previous solution"
-  "Previous solution: {title.printed}"
+  "Previous solution: {title}"
 }
 
 fn puzzle_of(crossword: Crossword) -> Puzzle {

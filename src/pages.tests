@@ -144,7 +144,8 @@ test "a line that spells an answer out is withheld, wherever it is and whatever 
 }
 
 fn caption_for(heading: Str) -> Text {
-  caption(read_previous("{heading}\nGrid:\nDOG\nAcross:\nDown:"))
+  today = read_crossword("Grid:\nCAT\nAcross:\nDown:")
+  caption(read_previous("{heading}\nGrid:\nDOG\nAcross:\nDown:", today))
 }
 
 test "the caption has the first title that isn't empty, as the solution prints it" {

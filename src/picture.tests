@@ -160,6 +160,6 @@ test "the previous solution has its own numbers, bars, black squares and letters
   }
 
   today = read_crossword("Grid:\nΨΩ\nAcross:\n1 Last letters\nDown:")
-  page = blank_page(today, read_previous(plan.file()))
+  page = blank_page(today, read_previous(plan.file(), today))
   expect_picture(page.trim_prefix("{blank_page(today)}\nPrevious solution\n\n"), plan, true)
 }

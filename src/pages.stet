@@ -18,6 +18,12 @@ data Puzzle { heading: List<Text>, numbering: Numbering, clues: List<(Direction,
 
 pub fn blank_page(crossword: Crossword, previous: Previous? = none) -> Text {
   claim result.contains(draw(blank_picture(crossword.grid.numbering)))
+  claim result.starts_with(puzzle_of(crossword).page())
+  claim if previous is some(last) {
+    result.ends_with(draw(solution_picture(last.grid)))
+  } else {
+    result == puzzle_of(crossword).page()
+  }
 
   var text = puzzle_of(crossword).page()
   if previous is some(last) {
@@ -62,8 +68,9 @@ fn safe_to_print(clue: Clue, grid: Grid, answers: Answers) -> Printed {
 }
 
 // Whatever the letters and the answers are, the blank puzzle is the same, as long as the same lines
-// are withheld. What a withheld line says makes no difference either.
-pub proof fn blank_page_ignores_the_solution(a: Crossword, b: Crossword) {
+// are withheld, and it has the same previous solution. What a withheld line says makes no
+// difference either.
+pub proof fn blank_page_ignores_the_solution(a: Crossword, b: Crossword, previous: Previous?) {
   require identical(a.grid.numbering, b.grid.numbering)
   require a.heading.size == b.heading.size and a.clues.size == b.clues.size
   require every at in 0..a.heading.size {
@@ -78,7 +85,9 @@ pub proof fn blank_page_ignores_the_solution(a: Crossword, b: Crossword) {
       and looks_the_same(a.clues[at], b.clues[at], is_hidden)
   }
 
-  claim if blank_page(a) returns one and blank_page(b) returns other { one == other }
+  claim if blank_page(a, previous) returns one and blank_page(b, previous) returns other {
+    one == other
+  }
 }
 
 spec fn looks_the_same(a: Clue, b: Clue, is_hidden: Bool) -> Bool {

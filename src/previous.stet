@@ -7,6 +7,7 @@ import ./layout { Position }
 
 // All that's kept of it, so its setter, notes and clues can't be printed.
 pub type Previous { pub readonly title: Text?, pub readonly grid: Grid }
+  claim every _, letter in @grid.letters { letter != unfilled }
 
 pub type PreviousError = unfilled_square(Position) | reveals_solution
 
@@ -22,6 +23,13 @@ pub PreviousError is Shown {
 
 // It has already been published, so it isn't proofread.
 pub fn read_previous(contents: Str, today: Crossword) -> Previous {
+  claim if succeeds {
+    read_crossword(contents) returns written and identical(result.grid, written.grid)
+  }
+
+  // Today's own solution is never taken for the previous one.
+  claim if succeeds { not completes(result.grid, today.grid) }
+
   last = read_crossword(contents)
   for at, letter in last.grid.letters {
     if letter == unfilled { fail PreviousError.unfilled_square(at) }
@@ -31,12 +39,21 @@ pub fn read_previous(contents: Str, today: Crossword) -> Previous {
   Previous { title: safe_title(last.heading, today), grid: last.grid }
 }
 
+// Whether today's grid has some letters, and the last one has each of them in the same square.
+spec fn completes(last: Grid, today: Grid) -> Bool {
+  (any _, letter in today.letters { letter != unfilled }) and every at, letter in today.letters {
+    if letter != unfilled { last.letters.has(at) and last.letters[at] == letter }
+  }
+}
+
 // Whether the last grid is really today's, or a draft of it. Any two may share a few words.
 fn reveals(last: Grid, today: Grid) -> Bool {
   has_all_letters(last, today) or has_most_answers(last, today)
 }
 
 fn has_all_letters(last: Grid, today: Grid) -> Bool {
+  claim result == completes(last, today)
+
   today.letters.any((_, letter) => letter != unfilled)
     and today.letters.all((at, letter) => letter == unfilled or last.letters.get(at) == letter)
 }

@@ -3,7 +3,8 @@
 ## Open questions about the spec
 - **What if the previous solution is today's, or a draft of it?** We put rule 6 first, and refuse OLD
   with 2 if it has all of today's letters in the same squares, or if more than half of today's filled
-  entries are among its own. Fewer shared words are taken for chance, and printed. Is half the right line?
+  entries are among its own. Fewer shared words are taken for chance, and printed. Is half the right
+  place to draw the line?
 - **What if OLD's title gives away one of today's answers?** We put rule 6 first here too. If it would
   be withheld as today's title, the caption is just `Previous solution`. That isn't a correction.
 
@@ -87,9 +88,10 @@
 - `[lost]` counts only in small letters and with no spaces, anywhere in a note or on a clue's line, even
   in its answer. A line's first one is reported, in its place among the references that aren't in the
   grid. A title or a setter's name may have one. A clue for LOST that says `[lost]` is withheld.
-- When `regrid` writes a reference in full or as `[lost]`, it keeps an `'s`, but not a plural or a hanging
-  hyphen. A hyphen straight after a number with no direction hangs, unless it leads into another hyphen
-  or a word other than "and", "or", "to" or "through". So the one in "see 5-letter words" stays.
+- When `regrid` writes a reference in full or as `[lost]`, it keeps an `'s`, but not a plural or a
+  hanging hyphen. A hyphen straight after a number with no direction hangs, unless it leads into
+  another hyphen, a backslash, or a word other than "and", "or", "to" or "through". So the one in
+  "see 5-letter words" stays.
 - `regrid` adds a backslash or a space where a line would otherwise be misread. A number that would
   turn into a reference gets a backslash, as in `see \5 [lost]`, and so do brackets that would turn into
   a length. A word that would run into a direction gets a space, and so does a reference that would

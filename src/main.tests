@@ -908,3 +908,14 @@ test "today's solution isn't printed as the previous one" with scenarios {
     expect read_file("pages/blank.txt") is none
   })
 }
+
+test "nor is a draft that has most of today's letters, but few of its words" with scenarios {
+  command = each("blank blocked.txt", "save blocked.txt --out pages")
+  draft = blocked.replace("N I G H T", "M I G H T").replace("S I D E D", "S I D E S")
+  with_tool(() => {
+    write_file("old.txt", draft)
+    expect run_command("{command} --previous old.txt")
+      == refusal("old.txt: its grid would give away today's solution")
+    expect read_file("pages/blank.txt") is none
+  })
+}

@@ -27,8 +27,10 @@ pub fn read_previous(contents: Str, today: Crossword) -> Previous {
     read_crossword(contents) returns written and identical(result.grid, written.grid)
   }
 
-  // Today's own solution is never taken for the previous one.
-  claim if succeeds { not completes(result.grid, today.grid) }
+  // Today's own solution is never taken for the previous one, and nor is most of it.
+  claim if succeeds {
+    2 * letters_shown(result.grid, today.grid) <= letters_filled(today.grid)
+  }
 
   last = read_crossword(contents)
   for at, letter in last.grid.letters {
@@ -37,6 +39,15 @@ pub fn read_previous(contents: Str, today: Crossword) -> Previous {
 
   if reveals(last.grid, today.grid) { fail PreviousError.reveals_solution }
   Previous { title: safe_title(last.heading, today), grid: last.grid }
+}
+
+spec fn letters_filled(grid: Grid) -> Int { grid.letters.count((_, letter) => letter != '?') }
+
+// How many of today's filled letters the last grid has in the same squares.
+spec fn letters_shown(last: Grid, today: Grid) -> Int {
+  today.letters.count(
+    (at, letter) => letter != '?' and last.letters.has(at) and last.letters[at] == letter
+  )
 }
 
 // Whether today's grid has some letters, and the last one has each of them in the same square.

@@ -1,12 +1,7 @@
 # Notes
 
 ## Open questions about the spec
-- **What if the previous solution is today's, or a draft of it?** We put rule 6 first, and refuse OLD
-  with 2 if it has all of today's letters in the same squares, or if more than half of today's filled
-  entries are among its own. Fewer shared words are taken for chance, and printed. Is half the right
-  place to draw the line?
-- **What if OLD's title gives away one of today's answers?** We put rule 6 first here too. If it would
-  be withheld as today's title, the caption is just `Previous solution`. That isn't a correction.
+None.
 
 ## Rules that must always hold
 1. An entry is a run of two or more white squares that ends only at a black square, a bar or the
@@ -28,6 +23,7 @@
 13. A puzzle never passes with a `[lost]` in a clue or a note, unless a backslash hides it.
 14. The previous solution has OLD's squares, bars, numbers and letters.
 15. `--previous` only adds to the end of the blank puzzle. Without it, nothing is added.
+16. The previous solution never has more than half of today's filled letters in their squares.
 
 ## Other rules that a user would notice
 - Each list of clues has to be in rising order, and each clue needs some wording.
@@ -107,5 +103,7 @@
   order. Any run of digits that isn't read as a reference counts, even in `B12`, `2-1` or `007`.
 - `regrid` leaves out NEW's blank lines. Outside the grid, it joins a letter and its accent into one
   character, as the pages do. If several of FILE's clues can't be used, it names the first.
+- If OLD's title would be withheld as today's, the caption is just `Previous solution`. That isn't a
+  correction.
 - OLD's grid is printed even if it has no entries, or a white square that's in none. If FILE and OLD
   both can't be used, the message is about FILE.

@@ -50,23 +50,17 @@ spec fn letters_shown(last: Grid, today: Grid) -> Int {
   )
 }
 
-// Whether today's grid has some letters, and the last one has each of them in the same square.
-spec fn completes(last: Grid, today: Grid) -> Bool {
-  (any _, letter in today.letters { letter != unfilled }) and every at, letter in today.letters {
-    if letter != unfilled { last.letters.has(at) and last.letters[at] == letter }
-  }
-}
-
 // Whether the last grid is really today's, or a draft of it. Any two may share a few words.
 fn reveals(last: Grid, today: Grid) -> Bool {
-  has_all_letters(last, today) or has_most_answers(last, today)
+  has_most_letters(last, today) or has_most_answers(last, today)
 }
 
-fn has_all_letters(last: Grid, today: Grid) -> Bool {
-  claim result == completes(last, today)
+fn has_most_letters(last: Grid, today: Grid) -> Bool {
+  claim result == (2 * letters_shown(last, today) > letters_filled(today))
 
-  today.letters.any((_, letter) => letter != unfilled)
-    and today.letters.all((at, letter) => letter == unfilled or last.letters.get(at) == letter)
+  filled = today.letters.count((_, letter) => letter != unfilled)
+  shown = today.letters.count((at, letter) => letter != unfilled and last.letters.get(at) == letter)
+  2 * shown > filled
 }
 
 fn has_most_answers(last: Grid, today: Grid) -> Bool {

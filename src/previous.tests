@@ -12,6 +12,7 @@ test "today's grid is refused, and so is a draft of it" {
     "n i g h t\no # u # r\nt r a d e\ne # r # a\ns i d e d",
     "N|_IG_HT_\nO#U#R\nT|RADE\nE#R#A\nS|IDED",  // Bars change every entry.
     "MIGHT\nO#U#R\nTRADE\nE#R#A\nSIDED",
+    "NIGHT\nA#A#A\nTRADE\nA#A#O\nSIDED",
     "NOTES\nI#R#I\nGUARD\nH#D#E\nTREAD",
     "#####\nNIGHT\nO#U#R\nTRACE\nE#R#A\nSIDED",
   )
@@ -22,11 +23,17 @@ test "so is the finished grid, while today's has gaps" {
   expect under("?IGH?\nO#U#R\nTR?DE\nE#R#A\nSIDE?", night) fails PreviousError.reveals_solution
 }
 
-test "the same shape, or up to half of today's answers, may be chance" {
+test "just over half of today's filled letters is too many, whatever the last grid's size" {
+  (today, last) = each(("CAT", "COT"), ("CAT????", "COT"), ("CAT", "COTTAGE\nO######\nW######"))
+  expect under(today, last) fails PreviousError.reveals_solution
+}
+
+test "the same shape, or up to half of today's letters or answers, may be chance" {
   (today, last) = each(
     (night, "CABIN\nH#L#U\nALOFT\nR#O#T\nMUMMY"),
-    (night, "NIGHT\nA#A#A\nTRADE\nA#A#O\nSIDED"),
-    ("CAT", "COT"),
+    (night, "SIDED\nA#A#A\nNIGHT\nA#A#O\nTRADE"),
+    ("CATS", "COTE"),
+    ("CA??", "COTE"),
     ("???", "CAT"),
     ("#", "#"),
     ("AB", "A"),

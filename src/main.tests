@@ -919,3 +919,34 @@ test "nor is a draft that has most of today's letters, but few of its words" wit
     expect read_file("pages/blank.txt") is none
   })
 }
+
+// A small puzzle, laid out as regrid prints it. Its across clues start on line 7.
+fn cat_with(across: [Str], down: [Str], rows: Str = "CAT\nO#O\nWET") -> Text {
+  "Grid:\n{rows}\n\nAcross:\n{across.join("\n")}\n\nDown:\n{down.join("\n")}\n"
+}
+
+fn expect_pass(file: Str) {
+  with_tool(() => {
+    expect run_command("check -", input: file) == CommandResult { stdout: "No corrections.\n" }
+  })
+}
+
+test "regrid follows a reference to a linked answer in the other list" with scenarios {
+  file = "Note: 1/2-Down is young\n\n" + cat_with(
+    ["1 Pet smaller than 1,2 down (3)", "3 Like a newborn 1/2-Down (3)"],
+    ["1/2 Calf (3,3)", "2 See 1"],
+  )
+  rows = "CAT\n###\nC#T\nO#O\nWET"
+  expected = "Note: 2/3-Down is young\n\n" + cat_with(
+    ["1 Pet smaller than 2,3 down (3)", "4 Like a newborn 2/3-Down (3)"],
+    ["2/3 Calf (3,3)", "3 See 2"],
+    rows,
+  )
+  expect_regrid(file, rows, 0, expected, [])
+}
+
+test "a linked answer may share a number with the clue that refers to it" with scenarios {
+  expect_pass(
+    cat_with(["1/2 Kitten (3,3)", "3 Damp (3)"], ["1 Milker for 1/2-Down (3)", "2 See 1/2"])
+  )
+}

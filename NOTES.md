@@ -1,7 +1,8 @@
 # Notes
 
 ## Open questions about the spec
-None.
+- **Does a list state a direction for each number of a linked answer?** We read "1/2 and 3 down" like
+  "1/2 down and 3 down", so the 2 has to be down, but the 1 may be across if the clue 1/2 says so.
 
 ## Rules that must always hold
 1. An entry is a run of two or more white squares that ends only at a black square, a bar or the
@@ -24,6 +25,7 @@ None.
 14. The previous solution has OLD's squares, bars, numbers and letters.
 15. `--previous` only adds to the end of the blank puzzle. Without it, nothing is added.
 16. The previous solution never has more than half of today's filled letters in their squares.
+17. After `regrid`, a reference to a linked answer names the same words as before, or says `[lost]`.
 
 ## Other rules that a user would notice
 - Each list of clues has to be in rising order, and each clue needs some wording.
@@ -67,6 +69,8 @@ None.
   only have to be in the grid.
 - A number isn't a reference if it begins with 0, or is part of something like `B12`, `B-52`, `£5`,
   `2-1`, `2.5`, `1,000` or `50%`.
+- Joined numbers name a linked answer only if each is read as a reference anyway. So "1/2 pint" names
+  nothing, and "Like 1-Down/2" names just 1 down.
 - `2D` and `3D` are words, except after "see" or before "'s". Any other, such as `12A` or `4D`, is a
   reference, so "Seat 12A" needs a backslash.
 - A clue's length is its last one in parentheses, or failing that, in square brackets. A number from

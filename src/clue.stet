@@ -2,6 +2,7 @@
 import ./grid { Line, is_letter_or_digit }
 import ./layout { Direction }
 import ./lengths { NumberTooLarge, StatedLength, last_length_in }
+import ./links { Links }
 import ./mentions {
   Head, find_lost, read_head, read_see, references_in, says_lost, stated_direction,
 }
@@ -27,10 +28,19 @@ pub data Clue {
 
 pub fn Clue.label(self) -> Label { @entries[0] }
 
+pub fn links_among(clues: [Clue]) -> Links {
+  var links = Links()
+  for clue in clues {
+    if clue.see is none and clue.entries.size > 1 { links.add(clue.entries) }
+  }
+
+  links
+}
+
 pub type Unreadable = no_number | number_too_large
 
-pub fn read_clue(line: Line, list: Direction, numbering: Numbering) -> Clue {
-  clue_from(tokenize(line.text), line.number, list, numbering) catch NumberTooLarge(_) {
+pub fn read_clue(line: Line, list: Direction, numbering: Numbering, links: Links) -> Clue {
+  clue_from(tokenize(line.text), line.number, list, numbering, links) catch NumberTooLarge(_) {
     fail Unreadable.number_too_large
   }
 }
@@ -88,7 +98,13 @@ fn split_before_sign(tokens: [Token], list: Direction) -> Split {
   Split { head, wording_end, length_end, answer_start, length: found.length }
 }
 
-fn clue_from(tokens: [Token], line: Int, list: Direction, numbering: Numbering) -> Clue {
+fn clue_from(
+  tokens: [Token],
+  line: Int,
+  list: Direction,
+  numbering: Numbering,
+  links: Links,
+) -> Clue {
   // The printed clue is all of the line that comes before its answer.
   claim if succeeds and split_line(tokens, list) returns split {
     result.printed.line() == printed(tokens[..split.answer_start])
@@ -105,7 +121,7 @@ fn clue_from(tokens: [Token], line: Int, list: Direction, numbering: Numbering) 
 
   split = split_line(tokens, list)
   answer = tokens[split.answer_start..]
-  clue = clue_before_answer(tokens[..split.answer_start], split, line, list, numbering)
+  clue = clue_before_answer(tokens[..split.answer_start], split, line, list, numbering, links)
 
   // A [lost] that's only in the answer comes after every reference.
   lost_after: Size? = if find_lost(tokens) is none {
@@ -150,6 +166,7 @@ fn clue_before_answer(
   line: Int,
   list: Direction,
   numbering: Numbering,
+  links: Links,
 ) -> Clue {
   require 0 < split.head.size <= split.wording_end <= tokens.size
   claim if succeeds { result.printed.line() == printed(tokens) }
@@ -171,19 +188,22 @@ fn clue_before_answer(
   prose = if see.is_empty() { wording + note } else { copy note }
   words = prose.filter(token => token.kind is :word | :number)
 
-  in_wording = if see.is_empty() { references_in(wording) } else { copy see[1..] }
+  in_wording = if see.is_empty() { references_in(wording) } else { copy see }
   in_length = references_in(length)
+  named = links.resolve(in_wording, wording, list, numbering)
+
+  // A "See" line's first number is where it leads.
+  first_reference = if see.is_empty() { 0 } else { 1 }
   lost_after: Size? = find_lost(tokens).map(lost => {
-    in_wording.count(mention => head.size + mention.at < lost)
+    in_wording[first_reference..].count(mention => head.size + mention.at < lost)
       + in_length.count(mention => split.wording_end + mention.at < lost)
   })
 
-  references = in_wording + in_length
   Clue {
     line,
     entries,
-    see: see.first().map(mention => mention.resolve(list, numbering)),
-    references: references.map(mention => mention.resolve(list, numbering)),
+    see: if see.is_empty() { none } else { named[0] },
+    references: named[first_reference..] + links.resolve(in_length, length, list, numbering),
     lost_after,
     words: words.map(token => token.text),
     length: split.length,
@@ -205,12 +225,13 @@ pub proof fn clue_ignores_its_answer(
   line: Int,
   list: Direction,
   numbering: Numbering,
+  links: Links,
 ) {
   require sign < a.size and sign < b.size and a[..sign + 1] == b[..sign + 1]
   require a[sign].is_one_of(["="]) and has_letters(a[sign..]) and has_letters(b[sign..])
 
-  claim if clue_from(a, line, list, numbering) returns one
-      and clue_from(b, line, list, numbering) returns other {
+  claim if clue_from(a, line, list, numbering, links) returns one
+      and clue_from(b, line, list, numbering, links) returns other {
     one == Clue { ..other, answer: one.answer, lost_after: one.lost_after }
   }
 

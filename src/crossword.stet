@@ -1,11 +1,12 @@
 // Reads the file that the desk receives: a heading, the filled grid and the two lists of clues.
 import printf
 import unicode
-import ./clue { Clue, Unreadable, read_clue }
+import ./clue { Clue, Unreadable, links_among, read_clue }
 import ./layout { Direction }
 import ./grid { Grid, Line, read_grid }
 import ./heading { HeadingLine, read_heading_line }
 import ./lengths { NumberTooLarge }
+import ./links { Links }
 import ./numbering { Numbering }
 
 pub data UnreadableLine { line: Int, reason: Unreadable }
@@ -64,18 +65,32 @@ pub fn read_crossword(contents: Str) -> Crossword {
   }
 
   grid = read_grid(sections[:grid])
-  heading = heading_lines.map(line => read_heading(line, grid.numbering))
-  var crossword = Crossword { heading, grid, clues: [], unreadable: [] }
+  var crossword = Crossword { heading: [], grid, clues: [], unreadable: [] }
   crossword.add_clues(sections[:across], :across)
   crossword.add_clues(sections[:down], :down)
+  links = links_among(crossword.clues)
+  crossword.follow_links(texts, links)
+  crossword.heading = heading_lines.map(line => read_heading(line, crossword.grid.numbering, links))
   crossword
 }
 
 // One bad line doesn't stop the rest from being checked.
 fn Crossword.add_clues(edit self, lines: [Line], list: Direction) {
   for line in lines {
-    @clues.push(read_clue(line, list, @grid.numbering)) catch reason {
+    @clues.push(read_clue(line, list, @grid.numbering, Links())) catch reason {
       @unreadable.push(UnreadableLine { line: line.number, reason })
+    }
+  }
+}
+
+// The linked answers aren't known until every clue has been read, so this reads again each one that
+// names enough entries to refer to one.
+fn Crossword.follow_links(edit self, texts: [Text], links: Links) {
+  for edit clue in @clues {
+    if clue.references.size < (if clue.see is none { 2 } else { 1 }) { continue }
+    line = Line { number: clue.line, text: texts[clue.line - 1] }
+    clue = read_clue(line, clue.label().direction, @grid.numbering, links) catch _ {
+      panic("this line has been read before")
     }
   }
 }
@@ -90,8 +105,8 @@ pub fn tidied(line: Str) -> Text {
 
 // The heading is printed on the blank puzzle, so a line with no known key is refused. It might be a
 // row of the grid.
-fn read_heading(line: Line, numbering: Numbering) -> HeadingLine {
-  found = read_heading_line(line.number, line.text, numbering) catch NumberTooLarge(_) {
+fn read_heading(line: Line, numbering: Numbering, links: Links) -> HeadingLine {
+  found = read_heading_line(line.number, line.text, numbering, links) catch NumberTooLarge(_) {
     fail FileError.number_too_large(line.number)
   }
 

@@ -1,5 +1,5 @@
 // Rewrites some of a line's numbers, and leaves the rest of it as it was written.
-import ./mentions { end_of_mention, has_hanging_hyphen, lost_mark }
+import ./mentions { end_of_mention, end_with_hyphen, lost_mark }
 import ./numbering { Label }
 import ./tokens { Token, tokenize, written }
 
@@ -30,13 +30,13 @@ pub fn edited(tokens: [Token], edits: Edits) -> Text {
         text.add_int(number)
       }
       :in_full(label) => {
-        next = end_of_replaced(tokens, at)
+        next = end_with_hyphen(tokens, at)
         name = full_name(label) + possessive_of(tokens[next - 1])
         text.add(name)
         if runs_into(name, tokens[next..]) { text.push(' ') }
       }
       :lost => {
-        next = end_of_replaced(tokens, at)
+        next = end_with_hyphen(tokens, at)
         text.add(lost_mark + possessive_of(tokens[next - 1]))
       }
       :hide => text.add(`\` + token.text)
@@ -45,11 +45,6 @@ pub fn edited(tokens: [Token], edits: Edits) -> Text {
   }
 
   text
-}
-
-// A number is replaced along with its direction, or the hyphen that stands for one.
-fn end_of_replaced(tokens: [Token], at: Int) -> Int {
-  if has_hanging_hyphen(tokens, at) { at + 2 } else { end_of_mention(tokens, at) }
 }
 
 fn full_name(label: Label) -> Text {

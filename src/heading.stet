@@ -1,4 +1,5 @@
 // Reads the Title:, Setter: and Note: lines, which are printed above the grid.
+import ./links { Links }
 import ./mentions { find_lost, references_in, says_lost }
 import ./numbering { Label, Numbering }
 import ./tokens { Token, printed, tokenize }
@@ -21,13 +22,19 @@ pub data HeadingLine {
 }
 
 // Returns none if the line has no known key.
-pub fn read_heading_line(line: Int, text: Str, numbering: Numbering) -> HeadingLine? {
+pub fn read_heading_line(line: Int, text: Str, numbering: Numbering, links: Links) -> HeadingLine? {
   (key, some(value)) = text.cut(':') else return none
   field = try Field.all.first_where(field => key.equals_no_case_ascii(field.key))
-  heading_from(tokenize(value.trim()), line, field, numbering)
+  heading_from(tokenize(value.trim()), line, field, numbering, links)
 }
 
-fn heading_from(tokens: [Token], line: Int, field: Field, numbering: Numbering) -> HeadingLine {
+fn heading_from(
+  tokens: [Token],
+  line: Int,
+  field: Field,
+  numbering: Numbering,
+  links: Links,
+) -> HeadingLine {
   claim if succeeds {
     (result.lost_after is not none) == (field == :note and says_lost(tokens))
   }
@@ -39,7 +46,7 @@ fn heading_from(tokens: [Token], line: Int, field: Field, numbering: Numbering) 
     printed: "{field.printed_prefix}{printed(tokens)}",
     field,
     words: tokens.filter(token => token.kind is :word | :number).map(token => token.text),
-    references: references.map(mention => mention.resolve(:across, numbering)),
+    references: links.resolve(references, tokens, :across, numbering),
     lost_after: lost.map(at => references.count(mention => mention.at < at)),
   }
 }

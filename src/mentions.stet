@@ -28,6 +28,40 @@ pub fn Mention.resolve(self, list: Direction, numbering: Numbering) -> Label {
   if numbering.entries.has(other) and not numbering.entries.has(own) { other } else { own }
 }
 
+// In "1/2 and 3 down", the list's direction is the 2's own, as in "1/2 down", but not the 1's.
+pub fn Mention.own_direction(self, tokens: [Token]) -> Direction? {
+  if is_joint(tokens, @at + 1) { none } else { @direction }
+}
+
+// Whether this could be a part of a linked answer that runs that way.
+pub fn Mention.allows(self, direction: Direction, tokens: [Token]) -> Bool {
+  (@own_direction(tokens) else direction) == direction
+}
+
+// Returns each run of two or more mentions that are joined, as in "1/2-Down" or "1A,2D,5D".
+pub fn joined_runs(mentions: [Mention], tokens: [Token]) -> List<[Mention]> {
+  var runs = List<[Mention]>(), start = 0
+  for index, mention in mentions {
+    if mentions.get(index + 1) is some(next)
+        and is_joint(tokens, next.at - 1)
+        and end_with_hyphen(tokens, mention.at) == next.at - 1 {
+      continue
+    }
+
+    if index > start { runs.push(mentions[start..index + 1]) }
+    start = index + 1
+  }
+
+  runs
+}
+
+// Whether there's a / or a comma here that leads into a number, with no space on either side.
+fn is_joint(tokens: [Token], at: Int) -> Bool {
+  tokens.get(at + 1) is some(Token { kind: :number, follows_space: false, .. })
+    and tokens[at].is_one_of([",", "/"])
+    and not tokens[at].follows_space
+}
+
 // The numbers at the start of a clue, which take up its first `size` tokens. A linked answer has
 // later parts.
 pub data Head { first: Label, later_parts: List<Mention>, size: Int }
@@ -118,7 +152,8 @@ spec fn direction_named(word: Token) -> Direction? {
 
 // Whether this is the number at that position, with any direction that's stated for it.
 spec fn Mention.is_at(self, tokens: [Token], at: Int) -> Bool {
-  parsed_int(tokens[at].text) == @number
+  @at == at
+    and parsed_int(tokens[at].text) == @number
     and (stated_direction(tokens, at) is none or stated_direction(tokens, at) == @direction)
 }
 
@@ -304,9 +339,14 @@ fn is_hyphen(token: Token) -> Bool { not token.follows_space and token.is_dash()
 // Returns the position that follows this number, and its direction if it has one.
 pub fn end_of_mention(tokens: [Token], at: Int) -> Int { suffix_of(tokens, at)?.end else (at + 1) }
 
+// Like `end_of_mention`, but it also passes a hyphen that stands for a direction.
+pub fn end_with_hyphen(tokens: [Token], at: Int) -> Int {
+  if has_hanging_hyphen(tokens, at) { at + 2 } else { end_of_mention(tokens, at) }
+}
+
 // Whether this number's hyphen stands for a direction, as in "1- and 5-Down". In "see 5-letter
 // words" or "see 5--a pet", it belongs to the wording.
-pub fn has_hanging_hyphen(tokens: [Token], at: Int) -> Bool {
+fn has_hanging_hyphen(tokens: [Token], at: Int) -> Bool {
   if not (tokens.get(at + 1) is some(mark) and is_hyphen(mark)) { return false }
   next = tokens.get(at + 2) else return true
   match next.kind {

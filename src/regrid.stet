@@ -1,5 +1,5 @@
 // Fits a puzzle's file to a changed grid.
-import ./clue { Clue }
+import ./clue { Clue, links_among }
 import ./crossword { Crossword, Section, lines_of, read_crossword, tidied }
 import ./grid { Grid, Line, read_grid, unfilled }
 import ./heading { HeadingLine }
@@ -68,10 +68,15 @@ data Listed { label: Label, text: Text }
 
 pub fn regrid(puzzle: OldPuzzle, new_grid: NewGrid) -> Regridded {
   Crossword { heading, grid, clues, .. } = puzzle.crossword
+  kept = kept_entries(grid, new_grid.grid)
+  old_links = links_among(clues)
+  new_links = old_links.carried_over(kept)
   change = Change {
     before: grid.numbering,
     after: new_grid.grid.numbering,
-    kept: kept_entries(grid, new_grid.grid),
+    kept,
+    old_links,
+    new_links,
   }
 
   dropped = dropped_lines(clues, change.kept)

@@ -3,14 +3,21 @@ import ./clue { split_line }
 import ./edits { Edit, Edits, edited }
 import ./layout { Direction }
 import ./lengths { NumberTooLarge, last_length_in }
+import ./links { Links }
 import ./matching { Kept }
 import ./mentions {
-  Head, Mention, ReferenceReader, may_be_reference, read_head, read_see, references_in,
+  Head, Mention, ReferenceReader, joined_runs, may_be_reference, read_head, read_see, references_in,
 }
 import ./numbering { Label, Numbering }
 import ./tokens { Token, tokenize, written }
 
-pub data Change { before: read Numbering, after: read Numbering, kept: Kept }
+pub data Change {
+  before: read Numbering,
+  after: read Numbering,
+  kept: Kept,
+  old_links: Links,
+  new_links: Links,
+}
 
 // The list that a line was in, and the one that it goes in. They decide what its bare numbers mean.
 data Lists { before: Direction, after: Direction }
@@ -75,9 +82,10 @@ fn Change.renumber(self, tokens: [Token], part: Part, lists: Lists) -> Text {
   mentions = mentions_in(tokens, part)
   if mentions.is_empty() { return written(tokens) }
 
+  named = @old_links.resolve(mentions, tokens, lists.before, @before)
   var edits: Edits = Map(), targets: Targets = Map()
-  for mention in mentions {
-    if @kept.get(mention.resolve(lists.before, @before)) is some(target) {
+  for index, mention in mentions {
+    if @kept.get(named[index]) is some(target) {
       edits[mention.at] = :digits(target.number)
       targets[mention.at] = target
     } else {
@@ -114,19 +122,75 @@ fn Change.settled(self, take draft: Text, in_order: [Label?], part: Part, list: 
 }
 
 fn Change.mends(self, tokens: [Token], targets: Targets, part: Part, list: Direction) -> Edits {
+  guess = Guess { linked: @linked_targets(tokens, targets), tokens, list, numbering: @after }
   see = see_line_in(tokens, part)
-  if see.is_empty() {
-    @reference_mends(tokens, targets, list)
+  edits = if see.is_empty() {
+    reference_mends(tokens, targets, guess)
   } else {
-    @see_line_mends(see, targets, list)
+    see_line_mends(see, targets, guess)
+  }
+
+  if edits.is_empty() and targets.size > 1 {
+    @link_mends(tokens, targets, part, list)
+  } else {
+    edits
   }
 }
 
+// What joined numbers name depends on all of their directions, which may still need mending. So
+// this supposes that they'll name a linked answer just if they're meant to, and `link_mends` checks
+// that.
+data Guess { linked: Targets, tokens: [Token], list: Direction, numbering: read Numbering }
+
+fn Guess.resolve(self, mention: Mention) -> Label {
+  if @linked.get(mention.at) is some(target) and mention.allows(target.direction, @tokens) {
+    target
+  } else {
+    mention.resolve(@list, @numbering)
+  }
+}
+
+// Returns those that are joined, and together are the entries of a linked answer.
+fn Change.linked_targets(self, tokens: [Token], targets: Targets) -> Targets {
+  meant =
+    targets.map((at, label) => Mention { at, number: label.number, direction: label.direction })
+  var linked: Targets = Map()
+  for run in joined_runs(meant, tokens) {
+    if not @new_links.has(run.map(mention => targets[mention.at])) { continue }
+    for mention in run { linked[mention.at] = targets[mention.at] }
+  }
+
+  linked
+}
+
+// Joined numbers may fit a second linked answer, or one that they never meant. One more direction
+// may settle that, so this mends just the last number that's misread in each run.
+fn Change.link_mends(
+  self,
+  tokens: [Token],
+  targets: Targets,
+  part: Part,
+  list: Direction,
+) -> Edits {
+  mentions = mentions_in(tokens, part)
+  var misread = Set<Int>(), edits: Edits = Map()
+  for index, label in @new_links.resolve(mentions, tokens, list, @after) {
+    if label != targets[mentions[index].at] { misread.add(mentions[index].at) }
+  }
+
+  for run in joined_runs(mentions, tokens) {
+    last = run.last_where(mention => misread.has(mention.at)) else continue
+    edits[last.at] = :in_full(targets[last.at])
+  }
+
+  edits
+}
+
 // This works from the right, since a direction that's written may do for the numbers before it too.
-fn Change.reference_mends(self, tokens: [Token], targets: Targets, list: Direction) -> Edits {
+fn reference_mends(tokens: [Token], targets: Targets, guess: Guess) -> Edits {
   var edits: Edits = Map(), reader = ReferenceReader(tokens)
   for at in reverse 0..tokens.size {
-    found = reader.read(tokens, at).map(mention => mention.resolve(list, @after))
+    found = reader.read(tokens, at).map(mention => guess.resolve(mention))
     target = targets.get(at) else {
       if found is not none { edits[at] = :hide }
       continue
@@ -140,11 +204,11 @@ fn Change.reference_mends(self, tokens: [Token], targets: Targets, list: Directi
   edits
 }
 
-fn Change.see_line_mends(self, see: [Mention], targets: Targets, list: Direction) -> Edits {
+fn see_line_mends(see: [Mention], targets: Targets, guess: Guess) -> Edits {
   var edits: Edits = Map()
   for index, mention in reverse see {
     target = targets.get(mention.at) else return Map.of_pairs([(mention.at, Edit.hide)])
-    if mention.resolve(list, @after) == target { continue }
+    if guess.resolve(mention) == target { continue }
     edits[mention.at] = :in_full(target)
 
     // The others may share the last one's direction, so they have to be read again first.

@@ -7,7 +7,8 @@ fn label_from(name: Str) -> Label {
 
 // Renumbers an across clue, with moves such as "1a>2d 5a>6a". The grid has 1, 5, 6 and 7 across and
 // 1, 2, 3 and 4 down, before and after. Of those that aren't moved, just 7 across is kept.
-fn moved(line: Str, moves: Str) -> Text {
+// Linked answers are written like "1a/2d".
+fn moved(line: Str, moves: Str, linked: Str = "") -> Text {
   grid = grid_of("ABCD\nEFGH\nIJKL\nMNOP")
   var kept: Kept = Map()
   for move in "7a>7a {moves}".words() {
@@ -15,7 +16,14 @@ fn moved(line: Str, moves: Str) -> Text {
     kept[label_from(from)] = label_from(to)
   }
 
-  Change { before: grid.numbering, after: grid.numbering, kept }.renumber_clue(line, :across)
+  var old_links = Links()
+  for answer in linked.words() {
+    old_links.add(answer.split('/').map(name => label_from(name)))
+  }
+
+  new_links = old_links.carried_over(kept)
+  change = Change { before: grid.numbering, after: grid.numbering, kept, old_links, new_links }
+  change.renumber_clue(line, :across)
 }
 
 test "a clue's numbers change only their digits, if that's enough" {
@@ -80,4 +88,39 @@ test "wording doesn't become a length" {
   line = "7 Pet (5/2 down, in other words) of 5 across"
   expect moved(line, "5a>1d 2d>2d") == `7 Pet \(1-Down/2 down, in other words) of 1-Down`
   expect moved("{line} (4)", "5a>1d 2d>2d") == "7 Pet (1-Down/2 down, in other words) of 1-Down (4)"
+}
+
+test "a reference to a linked answer gets no more directions than it needs" {
+  line = each("7 Like @", "7 See @")
+  for (reference, moves, linked, expected) in [
+    ("2/3-Down", "2d>1d 3d>2d", "2d/3d", "1/2-Down"),
+    ("5/6 across", "5a>1d 6a>2d", "5a/6a", "1/2-Down"),
+    ("1/2-Down", "1d>1d", "1d/2d", "1-Down/[lost]"),
+    ("1/2- and 3-Down", "1a>5a 2d>2d 3d>3d", "1a/2d", "5/2- and 3-Down"),
+    ("1-/2-Down", "1d>3d 2d>2d", "1d/2d", "3-/2-Down"),
+  ] {
+    expect moved(line.replace("@", reference), moves, linked) == line.replace("@", expected)
+  }
+}
+
+test "joined numbers get a direction if they'd fit another linked answer" {
+  expect moved("7 Like 5/2-Down", "5a>1a 1d>1d 2d>2d", "1d/2d") == "7 Like 1-Across/2-Down"
+  expect moved("7 See 2/5", "2d>1d 5a>1a", "2d/5a 5a/2d") == "7 See 1-Down/1"
+}
+
+test "a linked answer has to fit a hanging hyphen's direction, and a list's" {
+  expect moved("7 Like 1-/2-Down", "1d>3d 2d>2d", "1a/2d") == "7 Like 3-/2-Down"
+  expect moved("7 Like 2/1 and 4 down", "1d>3d 2d>2d 4d>4d", "2d/1a") == "7 Like 2/3 and 4 down"
+}
+
+test "only a slash or a comma with no spaces joins numbers, and all of them count" {
+  (reference, expected) = each(
+    ("1/2", "3/2"),
+    ("1, 2", "5, 2"),
+    ("1 /2", "5 /2"),
+    ("1&2", "5&2"),
+    ("2/1", "2/5"),
+    ("1/2/7", "5/2/7"),
+  )
+  expect moved("7 See {reference}", "1a>5a 1d>3d 2d>2d", "1d/2d") == "7 See {expected}"
 }

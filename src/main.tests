@@ -950,3 +950,22 @@ test "a linked answer may share a number with the clue that refers to it" with s
     cat_with(["1/2 Kitten (3,3)", "3 Damp (3)"], ["1 Milker for 1/2-Down (3)", "2 See 1/2"])
   )
 }
+
+// The grid of blocked.txt, with this length for its linked answer and that one for 4 across.
+fn blocked_with_lengths(linked: Str, single: Str = "(5)") -> Text {
+  blocked_with(
+    ["1,2 Sentry after dark {linked}", "4 Buy {single}", "5 Allied (5)"],
+    ["1 Jottings (5)", "2 See 1 across", "3 Step (5)"],
+  )
+}
+
+test "a count of words in digits doesn't make up for a short length" with scenarios {
+  expect_corrections(
+    blocked_with_lengths("(8, 2 four-letter words)"),
+    "line 8, 1 across: the clue says 8 letters, but the grid has 5 + 5 = 10\n1 correction.",
+  )
+}
+
+test "a count of words in digits doesn't spoil a sound length" with scenarios {
+  expect_pass(blocked_with_lengths("(10, 2 {each("five", "5")}-letter words) = NIGHT GUARD"))
+}

@@ -42,3 +42,85 @@ test "any length is read back, whatever is around it" (sizes: WordSizes, picks: 
   expect length_of("{before}({written}){after}")
     == StatedLength { words: sizes.map(size => u32(size)) }
 }
+
+const count_names = ["one", "two", "three", "four", "five", "six", "seven", "eight", "nine", "ten"]
+
+// What may come between a count and its noun.
+const descriptions = [
+  "",
+  "hyphenated ",
+  "Latin ",
+  "Fr. ",
+  `\LATIN `,
+  "“Latin” ",
+  "French/Latin ",
+  "five-letter ",
+  "5-letter ",
+  "5–letter ",
+  "five letter ",
+  "5 letter ",
+  "twenty-one-letter ",
+  "four- and six-letter ",
+  "4- and 6-letter ",
+  "3-syllable ",
+  "19th-century ",
+]
+
+fn expect_count_apart(sizes: [u32], opening: Str, count: Int, rest: Str) {
+  in_digits = "({opening}{count}{rest})"
+  expect (in_digits, length_of(in_digits)?.words else []) == (in_digits, sizes)
+  expect (in_digits, length_of(in_digits))
+    == (in_digits, length_of("({opening}{count_names[count - 1]}{rest})"))
+}
+
+type Count = Int where 1 <= it <= 10
+
+test "a count is never part of the length, and reads the same in digits as spelled out" (
+  drawn: WordSizes,
+  count: Count,
+  picks: [u8; 4],
+) {
+  sizes = drawn.map(size => u32(size))
+  numbers = sizes.map(size => "{size}").join(pick([",", ", ", "-", " "], picks[0]))
+  opening = numbers + pick([", ", ",", "; ", " ", " – ", " letters, "], picks[1])
+  ending = if count == 1 {
+    pick(["word, hyphenated", "word of 5 letters", "wd., play on words"], picks[2])
+  } else {
+    pick(["words", "wds.", "words, like 4-Across", "words of 5 letters"], picks[2])
+  }
+
+  for description in descriptions {
+    rest = " {description}{pick(descriptions, picks[3])}{ending}"
+    expect_count_apart(sizes, opening, count, rest)
+    expect_count_apart([], "", count, rest)
+  }
+}
+
+test "nor is a count that begins a longer note" {
+  rest = each(
+    " short, common words",
+    " 5-letter, Latin words",
+    " 3-, 3- and 4-letter words",
+    " five-letters words",
+    " or three words",
+    " or 3 words",
+    " French and 2 Latin words",
+    "-word phrase, hyphenated",
+  )
+  expect_count_apart([10], "10, ", 2, rest)
+}
+
+test "a length's last number isn't taken for a count" {
+  note = each(
+    " hyphenated word",
+    " hyphenated, two words",
+    " hyphenated, play on words",
+    " in two words",
+    " letters making Latin words",
+    " - five-letter words",
+    ", 5-letter words",
+    "-Across, in other words",
+  )
+  expect length_of("(7{note})")?.words == [7]
+  expect length_of("(3,4{note})")?.words == [3, 4]
+}

@@ -26,6 +26,7 @@
 15. `--previous` only adds to the end of the blank puzzle. Without it, nothing is added.
 16. The previous solution never has more than half of today's filled letters in their squares.
 17. After `regrid`, a reference to a linked answer names the same words as before, or says `[lost]`.
+18. A count of words is never added to a stated length.
 
 ## Other rules that a user would notice
 - Each list of clues has to be in rising order, and each clue needs some wording.
@@ -75,6 +76,10 @@
   reference, so "Seat 12A" needs a backslash.
 - A clue's length is its last one in parentheses, or failing that, in square brackets. A number from
   1500 to 2099 is a year, and not a length, and `(2 Latin words)` isn't one either.
+- A number that leads into "words" with no other count between is their count, and not part of the
+  length, whatever describes them. So `(8,2 four-letter words)` says 8 letters, and
+  `(8,2 in two words)` says 10. If the description has a comma, the count has to follow a comma or a
+  semicolon and a space, as in `(8, 2 short, common words)`.
 - A written answer may differ from the grid in case and punctuation, and may have accents that the
   grid leaves off. If it has several words, their sizes have to be the stated ones, but a hyphen and a
   space count alike. A total with a note, as in `(7, two words)`, leaves their sizes open.

@@ -74,8 +74,7 @@ fn read_word_count(note: [Token]) -> Int? {
   for at, token in tokens {
     if token.is_one_of(["words", "wds"]) and count is not none { return count }
     if token.is_one_of([",", ";", ":"]) { count = none }
-    is_about_something_else =
-      tokens.get(at + 1) is some(next) and next.is_one_of(["letter", "letters", "across", "down"])
+    is_about_something_else = tokens.get(at + 1) is some(next) and next.is_one_of(other_nouns)
     if not is_about_something_else { count = count_in(token) else count }
   }
 
@@ -95,22 +94,67 @@ fn start_of_note(inside: [Token]) -> Int? {
     return none
   }
 
-  min(first_word, start_of_count(inside) else first_word)
+  plural = inside.find_where(token => token.is_one_of(["words", "wds"]))
+  start = if plural is some(noun) { start_of_count(inside, noun) } else { none }
+  min(first_word, min(start else first_word, start_of_singular_count(inside) else first_word))
 }
 
-// Finds the 2 of "2 words" or "2 hyphenated words", which belongs to the note.
-fn start_of_count(inside: [Token]) -> Int? {
-  noun = try inside.find_where(token => token.is_one_of(["words", "wds"]))
-  for at, token in reverse inside[..noun] {
-    if token.kind == :number { return at }
+// Finds the 1 of "1 hyphenated word" or the 2 of "2-word phrase". The 7 of (7 hyphenated word) is
+// the length.
+fn start_of_singular_count(inside: [Token]) -> Int? {
+  noun = try inside.find_where(token => token.is_one_of(["word", "wd"]))
+  start = try start_of_count(inside, noun)
+  is_count = inside[start].text == "1" or inside[start + 1..noun].all(token => token.is_dash())
+  if is_count { start } else { none }
+}
 
-    // The 7 of (7 two words) or (7, hyphenated words) is the length.
-    if token.is_one_of(counts) or token.is_one_of(["letters"]) { return none }
-    if token.kind != :word and not token.is_dash() { return none }
+// Goes back from the noun to the first number that's about the words, and so belongs to the note.
+// That's the 2 of "2 words", "2 Fr. words", "2 5-letter words" and "2 or 3 words".
+fn start_of_count(inside: [Token], noun: Int) -> Int? {
+  var start: Int? = none, is_count = false, is_beside_noun = true
+  for at, token in reverse inside[..noun] {
+    if token.is_one_of([";", ":"]) { break }
+    if token.is_one_of([",", "letters"]) { is_beside_noun = false }
+    if count_in(token) is none { continue }
+
+    // The 7 of (7, hyphenated words) or (7 - five-letter words) is the length.
+    next = inside[at + 1]
+    if next.is_one_of([",", "."]) { break }
+    if start is not none and next.is_dash() and next.follows_space { break }
+
+    // Both ends of a range, such as 2-3, are about the same thing.
+    if not starts_a_range(inside[at..]) { is_count = not describes_words(inside[at..noun + 1]) }
+
+    // Further back, a count has to stand apart from the length, as in (7, 2 short, common words).
+    stands_apart = at > 0 and token.follows_space and inside[at - 1].is_one_of([",", ";"])
+    if is_beside_noun or (is_count and stands_apart) { start = at }
+    if not is_count { continue }
+
+    // The 7 of (7 two words) is the length, but another count may come before an "or".
+    if at == 0 or not (inside[at - 1].is_one_of(["and", "or", "to"]) or inside[at - 1].is_dash()) {
+      break
+    }
+
+    is_beside_noun = false
   }
 
-  none
+  start
 }
+
+fn starts_a_range(tokens: [Token]) -> Bool {
+  tokens is [_, dash, end, ..] and dash.is_dash() and end.kind == :number and not end.follows_space
+}
+
+// Given a phrase from a number to its noun, tells "5-letter words", "4- and 6-letter words" and
+// "1960s words" from a count.
+fn describes_words(phrase: [Token]) -> Bool {
+  [_, next, _, ..] = phrase else return false
+  if next.is_one_of(other_nouns) { return true }
+  not next.follows_space and (next.kind == :word or (next.is_dash() and phrase.size > 3))
+}
+
+// A number before one of these doesn't count words.
+const other_nouns = ["letter", "letters", "across", "down"]
 
 const counts = ["two", "three", "four", "five", "six", "seven", "eight", "nine", "ten"]
 

@@ -969,3 +969,8 @@ test "a count of words in digits doesn't make up for a short length" with scenar
 test "a count of words in digits doesn't spoil a sound length" with scenarios {
   expect_pass(blocked_with_lengths("(10, 2 {each("five", "5")}-letter words) = NIGHT GUARD"))
 }
+
+test "a length may say that its answer is one word" with scenarios {
+  length = each("(5, one word)", "(5, one word, like 5-Across)", "(5, 1 word)")
+  expect_pass(blocked_with_lengths("(5,5)", length))
+}

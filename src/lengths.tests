@@ -124,3 +124,19 @@ test "a length's last number isn't taken for a count" {
   expect length_of("(7{note})")?.words == [7]
   expect length_of("(3,4{note})")?.words == [3, 4]
 }
+
+test "one word only makes a length straight after its numbers and a comma" {
+  text = each(
+    "(1 word)",
+    "(, one word)",
+    "(5 one word)",
+    "(5; 1 word)",
+    "(5, in one word)",
+    "(5, 2 word)",
+    "(5, one-word answer)",
+    "(3-Across, one word)",
+    "(1965, one word)",
+    `(5, \one word)`,
+  )
+  expect length_of(text) is none
+}

@@ -270,6 +270,13 @@ const length_notes: List<(Text, Int?)> = [
   ("; 3 wds.", 3),
   (", THREE WDS", 3),
   (", 1 wds.", 1),
+  (", one word", 1),
+  (",1 word", 1),
+  (", ONE WORD, like 1 down", 1),
+  (", 1 word, not 2 words", 1),
+  (" letters, one word", 1),
+  (", two words, one word French", 2),
+  (", two one-syllable words", 2),
   (", 2 hyphenated words", 2),
   (", 2-words", 2),
   (", 3 Latin words", 3),

@@ -85,7 +85,8 @@
   space count alike. A total with a note, as in `(7, two words)`, leaves their sizes open.
 - If a length's note counts "words" or "wds", in digits or as "two" to "ten", a written answer that has
   any breaks has to have that many. Each hyphen may count as a break or not. A note's first count is
-  the one that's compared, and the number in "five-letter" or "2 down" isn't one.
+  the one that's compared, and the number in "five-letter" or "2 down" isn't one. "One word" or
+  "1 word" is a count too, if it follows a comma, as in `(5 letters, one word)`.
 - Corrections come in this order: the grid's, each line's, and then the entries that have no clue.
 - `save` refuses to replace FILE or OLD, or a copy of either, and leaves the folder alone if either
   can't be used. If it's interrupted, some pages may be missing, and corrections.txt is always the

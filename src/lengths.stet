@@ -63,8 +63,24 @@ fn read_length(inside: [Token]) -> StatedLength? {
   }
 
   if words.is_empty() { return none }
-  note = inside[note_start..]
-  StatedLength { words, has_note: not note.is_empty(), word_count: read_word_count(note) }
+  word_count: Int? = if find_one_word(inside) is some(at) {
+    read_word_count(inside[note_start..at]) else 1
+  } else {
+    read_word_count(inside[note_start..])
+  }
+
+  StatedLength { words, has_note: note_start < inside.size, word_count }
+}
+
+// Finds a "one word" or "1 word" that follows a comma.
+fn find_one_word(inside: [Token]) -> Int? {
+  for at in 1..inside.size {
+    [comma, count, noun, ..] = inside[at - 1..] else break
+    is_one = count.is_one_of(["one"]) or (count.kind == :number and count.text == "1")
+    if comma.is_one_of([","]) and is_one and noun.is_one_of(["word"]) { return at }
+  }
+
+  none
 }
 
 // Reads the count in "two words", "3 Latin wds." or "two five-letter words".
@@ -90,6 +106,7 @@ fn count_in(token: Token) -> Int? {
 // Returns the size if there's no note, and none if there are words that aren't about a length.
 fn start_of_note(inside: [Token]) -> Int? {
   first_word = inside.find_where(token => token.kind == :word) else return inside.size
+  if find_one_word(inside) is some(at) and at <= first_word { return at }
   if not inside.any(token => token.is_one_of(["words", "wds", "hyphenated", "letters"])) {
     return none
   }

@@ -974,3 +974,34 @@ test "a length may say that its answer is one word" with scenarios {
   length = each("(5, one word)", "(5, one word, like 5-Across)", "(5, 1 word)")
   expect_pass(blocked_with_lengths("(5,5)", length))
 }
+
+// Regrids the small puzzle so that its 3 across becomes 2 down, and expects this wording to stay.
+fn expect_3_is_left_alone(wording: Str) {
+  rows = "COW\nA#E\nTOT"
+  expect_regrid(
+    cat_with(["1 Pet that hates to be 3a. (3)", "3 Damp (3)"], ["1 Milker (3)", "2 {wording} (3)"]),
+    rows,
+    0,
+    cat_with(
+      ["1 Milker (3)", "3 {wording} (3)"],
+      ["1 Pet that hates to be 2-Down. (3)", "2 Damp (3)"],
+      rows,
+    ),
+    ["line 12: check 3 by eye"],
+  )
+}
+
+test "regrid leaves \"see 3-D films\" to be checked by eye" with scenarios {
+  expect_3_is_left_alone("Child keen to see 3-D films")
+}
+
+test "a number that's joined to a word isn't a missing entry" with scenarios {
+  file = cat_with(
+    ["1 Pet (3)", "3 Damp, see 9-Down (3)"],
+    ["1 Milker amazed to see 747's (3)", "2 Child keen to see 18-wheelers (3)"],
+  )
+  expect_corrections(
+    file,
+    "line 8, 3 across: the clue refers to 9 down, which isn't in the grid\n1 correction.",
+  )
+}

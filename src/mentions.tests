@@ -161,3 +161,24 @@ test "no part of a quantity is a reference, whatever is around it" (first: Numbe
     }
   }
 }
+
+const see_openers = ["See ", "We see ", "(see ", "see 2 or "]
+const hyphens = ["-", "\u{2010}", "\u{2011}", "–"]
+
+test "after see, a number that's joined to a word needs a direction or a hanging hyphen" (
+  number: Number,
+  picks: [u8; 3],
+) {
+  start = "{pick(see_openers, picks[0])}{number}"
+  hyphen = pick(hyphens, picks[1])
+  after = pick(["", ".", ")", " films", ", perhaps"], picks[2])
+  for joint in [hyphen, "'", "’"] {
+    for word in ["s", "D", "a", "wheelers", "year-olds", "toed", "downers", "étoiles"] {
+      expect named_in("{start}{joint}{word}{after}") == []
+    }
+  }
+
+  for rest in ["", "-", "-Down", "-Across's", "D's", "-and", "- pet", " -pet", "--a pet", "' pet"] {
+    expect named_in("{start}{rest.replace("-", hyphen)}{after}").last()?.number == number
+  }
+}

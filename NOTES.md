@@ -74,6 +74,8 @@
   nothing, and "Like 1-Down/2" names just 1 down.
 - `2D` and `3D` are words, except after "see" or before "'s". Any other, such as `12A` or `4D`, is a
   reference, so "Seat 12A" needs a backslash.
+- The numbers after "see" have to end their phrase, so neither number in "see 2 or 3-toed sloths" is a
+  reference, just as in "see 2 or 3 sloths".
 - A clue's length is its last one in parentheses, or failing that, in square brackets. A number from
   1500 to 2099 is a year, and not a length, and `(2 Latin words)` isn't one either.
 - A number that leads into "words" with no other count between is their count, and not part of the
@@ -97,7 +99,7 @@
 - When `regrid` writes a reference in full or as `[lost]`, it keeps an `'s`, but not a plural or a
   hanging hyphen. A hyphen straight after a number with no direction hangs, unless it leads into
   another hyphen, a backslash, or a word other than "and", "or", "to" or "through". So the one in
-  "see 5-letter words" stays.
+  "see 5--a pet" stays.
 - `regrid` adds a backslash or a space where a line would otherwise be misread. A number that would
   turn into a reference gets a backslash, as in `see \5 [lost]`, and so do brackets that would turn into
   a length. A word that would run into a direction gets a space, and so does a reference that would

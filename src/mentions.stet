@@ -316,13 +316,13 @@ fn is_linked_to_next(wording: [Token], at: Int) -> Bool {
 }
 
 // Returns the positions of the numbers in "see 5" or "see 1, 5 and 7". They have to end their
-// phrase, unlike those in "See 5 or 6 ships".
+// phrase, unlike those in "See 5 or 6 ships" or "see 3-D films".
 fn numbers_after_see(wording: [Token]) -> Set<Int> {
   var found = Set<Int>()
   for start, token in wording {
     if not token.is_one_of(["see"]) { continue }
     var pending = List<Int>(), at = start + 1
-    while wording.get(at)?.kind == :number {
+    while wording.get(at)?.kind == :number and not starts_a_word(wording, at) {
       pending.push(at)
       at = end_of_mention(wording, at)
       if wording.get(at)?.kind is none | some(:mark) { found.extend(replace(edit pending, [])) }
@@ -332,6 +332,20 @@ fn numbers_after_see(wording: [Token]) -> Set<Int> {
   }
 
   found
+}
+
+// Whether this is the number of something like "3-D", "18-wheelers" or "747's".
+fn starts_a_word(wording: [Token], at: Int) -> Bool {
+  mark = mark_before_letter(wording, at) else return false
+  (mark.is_dash() or mark.is_one_of(["'", "’"]))
+    and suffix_of(wording, at) is none
+    and not has_hanging_hyphen(wording, at)
+}
+
+// Returns the token that joins this one to a word, with no space on either side.
+fn mark_before_letter(tokens: [Token], at: Int) -> read Token? {
+  [_, mark, word, ..] = tokens[at..] else return none
+  if mark.follows_space or word.follows_space or word.kind != :word { none } else { mark }
 }
 
 fn is_hyphen(token: Token) -> Bool { not token.follows_space and token.is_dash() }

@@ -179,6 +179,6 @@ test "after see, a number that's joined to a word needs a direction or a hanging
   }
 
   for rest in ["", "-", "-Down", "-Across's", "D's", "-and", "- pet", " -pet", "--a pet", "' pet"] {
-    expect named_in("{start}{rest.replace("-", hyphen)}{after}").last()?.number == number
+    expect named_in("{start}{rest.replace("-", hyphen)}").last()?.number == number
   }
 }

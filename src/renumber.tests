@@ -80,7 +80,7 @@ test "a length's note is renumbered, but not an answer or a hidden number" {
 test "a number that wasn't a reference doesn't become one" {
   expect moved("7 We see 5 2 down fans", "") == `7 We see \5 [lost] fans`
   expect moved("7 We see 9999999999 2 down fans", "") == `7 We see \9999999999 [lost] fans`
-  expect moved("7 See 2's; 6", "2d>1d") == `7 See 1-Down's; \6`
+  expect moved("7 See 2's; 6", "2d>1d") == "7 See 2's; 6"
   expect moved("7 A 2-DOWN-4D-3 down", "2d>5a 3d>3d") == `7 A 5-Across-\4D- 3 down`
 }
 

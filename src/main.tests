@@ -1005,3 +1005,12 @@ test "a number that's joined to a word isn't a missing entry" with scenarios {
     "line 8, 3 across: the clue refers to 9 down, which isn't in the grid\n1 correction.",
   )
 }
+
+test "regrid leaves a time of day to be checked by eye" with scenarios {
+  expect_3_is_left_alone("Child up at 3a.m.")
+}
+
+test "a time of day isn't a missing entry" with scenarios {
+  time = each("6a.m.", "6A.M.")
+  expect_pass(cat_with(["1 Pet up at {time} (3)", "3 Damp (3)"], ["1 Milker (3)", "2 Child (3)"]))
+}

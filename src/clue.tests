@@ -132,3 +132,10 @@ test "a line that isn't a clue is refused" {
     each("4294967296 Pet", "1,4294967296 Pet", "1 Pet (4294967296)", "1 22222222227-Down")
   ) fails Unreadable.number_too_large
 }
+
+test "a clue's own number keeps its initial, even with no space after the full stop" {
+  expect pieces_of("1a.Pet") == "1a.|Pet||-"
+  expect names_of(across("1,3D.Pet").entries) == "1 across, 3 down"
+}
+
+expect across("4 See 3a.or 2").see is none

@@ -182,3 +182,22 @@ test "after see, a number that's joined to a word needs a direction or a hanging
     expect named_in("{start}{rest.replace("-", hyphen)}").last()?.number == number
   }
 }
+
+test "a lone a or d is a direction unless a full stop joins it to a letter" (
+  number: Number,
+  opener: u8,
+) {
+  for before in [pick(openers, opener), pick(see_openers, opener), "2 or ", "2/"] {
+    for initial in ["a", "A", "d", "D"] {
+      start = "{before}{number}{initial}"
+      for rest in [".m.", ".M", ".d. coin", ".é"] { expect named_in(start + rest) == [] }
+      for rest in ["", ".", ". Man", " .m", "...man", ".)", ",man", "'s.Man"] {
+        expect named_in(start + rest).last()?.number == number
+      }
+    }
+
+    for direction in ["ac", "dn", " across", "-Down"] {
+      expect named_in("{before}{number}{direction}.Man").last()?.number == number
+    }
+  }
+}

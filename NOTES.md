@@ -3,6 +3,8 @@
 ## Open questions about the spec
 - **Does a list state a direction for each number of a linked answer?** We read "1/2 and 3 down" like
   "1/2 down and 3 down", so the 2 has to be down, but the 1 may be across if the clue 1/2 says so.
+- **Is the `a` of a clue that begins `1a.Pet` still a direction?** We apply the rule for "3a.m." only to
+  references. In a clue's own numbers, it would make a sound line unreadable.
 
 ## Rules that must always hold
 1. An entry is a run of two or more white squares that ends only at a black square, a bar or the

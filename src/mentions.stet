@@ -119,8 +119,8 @@ fn is_part_of_head(tokens: [Token], suffix: Suffix) -> Bool {
 fn is_lower_case(token: Token) -> Bool { token.text == token.text.lower_ascii() }
 
 // The direction that's stated for the number at this position, as in "5 down", "5-Down", "5dn" or
-// "5D", where the number comes first or follows a space or a parenthesis. The reader knows more
-// forms than these.
+// "5D" but not "5a.m.", where the number comes first or follows a space or a parenthesis. The
+// reader knows more forms than these.
 pub spec fn stated_direction(tokens: [Token], at: Int) -> Direction? {
   if not (0 <= at < tokens.size - 1) { return none }
   number = tokens[at]
@@ -130,12 +130,20 @@ pub spec fn stated_direction(tokens: [Token], at: Int) -> Direction? {
   if (number.text == "2" or number.text == "3") and next.text == "D" { return none }
 
   if not next.follows_space {
+    if next.is_one_of(["a", "d"]) and has_stop_and_letter(tokens, at + 2) { return none }
     if next.is_one_of(["a"]) { return :across }
     if next.is_one_of(["d"]) { return :down }
     if is_mark(next, "-") and at + 2 < tokens.size { return direction_named(tokens[at + 2]) }
   }
 
   direction_named(next)
+}
+
+spec fn has_stop_and_letter(tokens: [Token], at: Int) -> Bool {
+  0 <= at < tokens.size - 1
+    and tokens[at].is_one_of(["."])
+    and tokens[at + 1].kind == :word
+    and not (tokens[at].follows_space or tokens[at + 1].follows_space)
 }
 
 spec fn is_mark(token: Token, mark: Str) -> Bool { token.kind == :mark and token.text == mark }
@@ -295,8 +303,10 @@ pub fn may_be_reference(wording: [Token], at: Int) -> Bool {
   }
 }
 
-// Whether this is the first number of something like "2-1", "2.5", "10:30", "1,000" or "50%".
+// Whether this is the first number of something like "2-1", "2.5", "10:30", "3a.m.", "1,000" or
+// "50%".
 fn starts_a_quantity(wording: [Token], at: Int) -> Bool {
+  if has_abbreviation(wording, at) { return true }
   mark = wording.get(at + 1) else return false
   if mark.follows_space { return false }
   if mark.is_one_of(["%"]) { return true }
@@ -304,6 +314,15 @@ fn starts_a_quantity(wording: [Token], at: Int) -> Bool {
   if rest.kind != :number or rest.follows_space { return false }
   is_thousands = mark.is_one_of([","]) and rest.text.size == 3 and rest.text.starts_with("0")
   is_thousands or is_hyphen(mark) or mark.is_one_of([".", ":"])
+}
+
+// Whether the letter after this number only looks like a direction, as in "3a.m." or "79A.D.".
+fn has_abbreviation(wording: [Token], at: Int) -> Bool {
+  letter = wording.get(at + 1) else return false
+  not letter.follows_space
+    and letter.is_one_of(["a", "d"])
+    and mark_before_letter(wording, at + 1) is some(mark)
+    and mark.is_one_of(["."])
 }
 
 // These two are everyday words, unlike "12D" and "3A".
@@ -334,8 +353,9 @@ fn numbers_after_see(wording: [Token]) -> Set<Int> {
   found
 }
 
-// Whether this is the number of something like "3-D", "18-wheelers" or "747's".
+// Whether this is the number of something like "3-D", "18-wheelers", "747's" or "3a.m.".
 fn starts_a_word(wording: [Token], at: Int) -> Bool {
+  if has_abbreviation(wording, at) { return true }
   mark = mark_before_letter(wording, at) else return false
   (mark.is_dash() or mark.is_one_of(["'", "’"]))
     and suffix_of(wording, at) is none

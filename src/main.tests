@@ -1014,3 +1014,15 @@ test "a time of day isn't a missing entry" with scenarios {
   time = each("6a.m.", "6A.M.")
   expect_pass(cat_with(["1 Pet up at {time} (3)", "3 Damp (3)"], ["1 Milker (3)", "2 Child (3)"]))
 }
+
+test "a title's serial number is printed, in today's puzzle and the previous one" with scenarios {
+  title = "Night Shift No. {each("29,001", "1,234")}"
+  with_tool(() => {
+    write_file("monday.txt", barred.replace("Late Tea", title))
+    page = blocked_over_barred.replace("Night Shift", title).replace("Late Tea", title)
+    expect run_command(
+      "blank - --previous monday.txt",
+      input: blocked.replace("Night Shift", title),
+    ) == CommandResult { stdout: page }
+  })
+}

@@ -67,3 +67,23 @@ test "only a note is reported for [lost], and it's still printed" {
   expect corrections_to(each("Title: [lost]", "Setter: [lost]", `Note: \[lost]`))
     == "No corrections.\n"
 }
+
+type Group = Int where 1 <= it <= 999
+
+test "in a title, no group of a number in thousands is an entry's number" (a: Group, b: Group) {
+  for number in [4000 + a, 1000 * a + 4, 1_000_000 * a + 4000 + b, 1_000_000 * a + 1000 * b + 4] {
+    serial = number.with_commas()
+    for title in ["Trade No. {serial}", "{serial}, Trade", "Trade ({serial})", `Trade \` + serial] {
+      expect corrections_to("Title: {title}") == "No corrections.\n"
+      expect top_of_blank("Title: {title}") == title.replace(`\`, "")
+      expect top_of_blank("Title: 4, {title}, 100") == "[withheld]"
+    }
+  }
+}
+
+test "other commas, and those in other lines, keep numbers apart" {
+  numbers =
+    each("4,5", "4,50", "4,5000", "4, 500", "4 ,500", "4.500", "1000,004", "1,4,500", "4,500,1")
+  expect top_of_blank("Title: Trade {numbers}") == "[withheld]"
+  expect top_of_blank("{each("Note", "Setter")}: Trade 4,500") == "[withheld]"
+}

@@ -36,3 +36,8 @@ test "notices follow the old file's lines, and a dropped line has just one" {
     "line 8: check 1 by eye",
   ]
 }
+
+test "a title's number in thousands is one number" {
+  expect notices_to("Title: No. {each("4,003", "29,002", "2,003,004")}", "") == []
+  expect notices_to("Title: 3,4", "") == ["line 1: check 3 by eye", "line 1: check 4 by eye"]
+}

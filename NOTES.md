@@ -49,6 +49,8 @@
 - A heading line gives an answer away if it spells it out and also has the entry's number, or if it's
   a `Note:` that puts it in capitals. It's printed as `[withheld]` in the blank puzzle, and in full
   in the solution. References are checked in a `Note:`, but not in a title or a setter's name.
+- In a title, digits that commas group in thousands, as in `No. 29,001`, are one number, even to
+  `regrid` or a backslash. In a note or a setter's name, each group is a number.
 - A clue is also reported and withheld if it spells out, in capitals, what the grid has for any entry
   or linked answer. Another entry's answer in small letters is fair, and so is one that's all digits.
   An entry of the clue's own linked answer counts in any case, if it has four or more squares.
@@ -114,7 +116,8 @@
 - When a clue moves to the other list, its first number is written in full if its direction would
   otherwise be read as wording, or its wording as a direction. So `1 Across: Pet` becomes `1-Down: Pet`.
 - `regrid`'s messages are in the order of FILE's lines, and a line's numbers to check are in rising
-  order. Any run of digits that isn't read as a reference counts, even in `B12`, `2-1` or `007`.
+  order. Any run of digits that isn't read as a reference counts, even in `B12`, `2-1` or `007`,
+  apart from the groups of a title's thousands.
 - `regrid` leaves out NEW's blank lines. Outside the grid, it joins a letter and its accent into one
   character, as the pages do. If several of FILE's clues can't be used, it names the first.
 - If OLD's title would be withheld as today's, the caption is just `Previous solution`. That isn't a

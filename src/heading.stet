@@ -2,7 +2,7 @@
 import ./links { Links }
 import ./mentions { find_lost, references_in, says_lost }
 import ./numbering { Label, Numbering }
-import ./tokens { Token, printed, tokenize }
+import ./tokens { Token, printed, tokenize, with_thousands_joined }
 
 // A title may play with numbers and capitals, as in "2 DOWN, 1 TO GO", but a note means what it
 // says.
@@ -41,11 +41,12 @@ fn heading_from(
 
   lost = if field.is_prose { find_lost(tokens) } else { none }
   references = if field.is_prose { references_in(tokens) } else { List() }
+  searched = if field == :title { with_thousands_joined(tokens) } else { copy tokens }
   HeadingLine {
     line,
     printed: "{field.printed_prefix}{printed(tokens)}",
     field,
-    words: tokens.filter(token => token.kind is :word | :number).map(token => token.text),
+    words: searched.filter(token => token.kind is :word | :number).map(token => token.text),
     references: links.resolve(references, tokens, :across, numbering),
     lost_after: lost.map(at => references.count(mention => mention.at < at)),
   }

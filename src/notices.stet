@@ -5,7 +5,7 @@ import ./heading { Field }
 import ./mentions { Mention, references_in }
 import ./numbering { Label }
 import ./renumber { Change, mentions_in }
-import ./tokens { Token, tokenize }
+import ./tokens { Token, tokenize, with_thousands_joined }
 
 pub type Notice = dropped(line: Int, label: Label) | check_by_eye(line: Int, number: Int)
 
@@ -36,7 +36,7 @@ pub fn doubts_in_clue(line: Str, list: Direction, change: Change) -> List<Int> {
 pub fn doubts_in_heading(text: Str, field: Field, change: Change) -> List<Int> {
   tokens = tokenize(text)
   match field {
-    :title => doubts_in(tokens, [], change)
+    :title => doubts_in(with_thousands_joined(tokens), [], change)
     :setter => List()
     :note => doubts_in(tokens, references_in(tokens), change)
   }

@@ -82,6 +82,35 @@ pub fn Token.is_one_of(self, choices: [Str]) -> Bool {
 // A word processor may have turned a hyphen into one of its relatives.
 pub fn Token.is_dash(self) -> Bool { @is_one_of(["-", "\u{2010}", "\u{2011}", "–"]) }
 
+// Makes one token, without its commas, of each number such as 29,001. So a backslash before it
+// hides it all.
+pub fn with_thousands_joined(tokens: [Token]) -> List<Token> {
+  var joined = List<Token>(), start = 0
+  while start < tokens.size {
+    var end = start + 1
+    while has_another_group(tokens[end - 1..]) { end += 2 }
+    groups = tokens[start..end].filter(token => token.kind != :mark).map(token => token.text)
+    if groups.size > 1 and groups[0].size <= 3 and groups[1..].all(group => group.size == 3) {
+      joined.push(Token { ..tokens[start], text: groups.join("") })
+    } else {
+      joined.extend(tokens[start..end])
+    }
+
+    start = end
+  }
+
+  joined
+}
+
+// Whether these begin with digits, a comma and more digits, with no spaces.
+fn has_another_group(tokens: [Token]) -> Bool {
+  [digits, comma, more, ..] = tokens else return false
+  digits.text[0].is_digit()
+    and comma.is_one_of([","])
+    and more.kind == :number
+    and not (comma.follows_space or more.follows_space)
+}
+
 fn texts_of(line: Str) -> List<Text> { tokenize(line).map(token => token.text) }
 
 expect texts_of("12ac: it's 'café'...")

@@ -1,7 +1,7 @@
 // Finds the linked answer that a reference such as "1/2-Down" names.
 import ./layout { Direction }
 import ./matching { Kept }
-import ./mentions { Mention, joined_runs }
+import ./mentions { Mention, joined_runs, stated_direction }
 import ./numbering { Label, Numbering }
 import ./tokens { Token }
 
@@ -42,6 +42,15 @@ pub fn Links.resolve(
   list: Direction,
   numbering: Numbering,
 ) -> List<Label> {
+  // No linked answer changes a number, or a direction that's stated for it.
+  claim result.size == mentions.size
+  claim every index, mention in mentions {
+    result[index].number == mention.number
+      and if stated_direction(tokens, mention.at) is some(stated) and mention.direction == stated {
+        result[index].direction == stated
+      }
+  }
+
   var linked = Map<Int, Direction>()
   for run in joined_runs(mentions, tokens) {
     answer = @named_by(run, tokens) else continue

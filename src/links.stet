@@ -17,9 +17,10 @@ pub fn Links.add(edit self, entries: [Label]) {
   if answers.count(answer => answer == entries) < 2 { answers.push(entries) }
 }
 
-pub fn Links.has(self, entries: [Label]) -> Bool {
+// Whether just one clue is for these entries, so that a reference can name it.
+pub fn Links.has_once(self, entries: [Label]) -> Bool {
   @by_numbers.get(entries.map(label => label.number)) is some(answers)
-    and answers.any(answer => answer == entries)
+    and answers.count(answer => answer == entries) == 1
 }
 
 // Returns those that lose none of their entries, with their new labels.

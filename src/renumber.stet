@@ -156,7 +156,7 @@ fn Change.linked_targets(self, tokens: [Token], targets: Targets) -> Targets {
     targets.map((at, label) => Mention { at, number: label.number, direction: label.direction })
   var linked: Targets = Map()
   for run in joined_runs(meant, tokens) {
-    if not @new_links.has(run.map(mention => targets[mention.at])) { continue }
+    if not @new_links.has_once(run.map(mention => targets[mention.at])) { continue }
     for mention in run { linked[mention.at] = targets[mention.at] }
   }
 

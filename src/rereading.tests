@@ -33,7 +33,7 @@ fn new_rows(edit rng: random.Rng) -> Text {
 
 const directions = [
   "", "", "", "", "", "", " across", " down", "-Across", "-DOWN", " Down", "A", "D", "d", "ac",
-  "'s", "D's", " down’s", "-Downs", "-", "-", "–", "'d",
+  "'s", "D's", " down’s", "-Downs", "-", "-", "–", "'d", "-D", "a.m.",
 ]
 
 const joints = [
@@ -156,6 +156,22 @@ test "however a line is written, it names the same words after regridding" (seed
     clue = clue_line(edit rng)
     expect_same_words(
       "Note: We see {note}\nGrid:\n{old_rows}\n{lists.replace("@", clue)}",
+      new_rows(edit rng),
+    )
+  }
+}
+
+test "so does a note that has a linked answer's numbers among others" (seed: u64) {
+  var rng = random.new(seed)
+  for _ in 0..200 {
+    head = any_of(["1/2", "2/1", "1/1a", "2/1a", "1/5", "1/2/3"], edit rng)
+    parts = head.trim_suffix("a").split('/').map(number => number + any_of(directions, edit rng))
+    var note = phrase(edit rng)
+    note.add(any_of(joints, edit rng) + parts.join("/"))
+    note.add(any_of(joints, edit rng))
+    note.add(phrase(edit rng))
+    expect_same_words(
+      "Note: We see {note}\nGrid:\n{old_rows}\nAcross:\nDown:\n{head} Phrase",
       new_rows(edit rng),
     )
   }

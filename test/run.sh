@@ -113,6 +113,11 @@ expect_exit 0 "$PROGRAM" regrid large.txt --grid new.txt
 expect_line out '187497 See 187246'
 [ "$(grep -c 'dropped the clue' err)" = 4 ]
 
+# Each down clue refers to a linked answer in the other list, whose numbers shift.
+sed 's|Like 1 across|Like 5/503-Across|' large.txt > linked.txt
+expect_exit 0 "$PROGRAM" regrid linked.txt --grid new.txt
+[ "$(grep -c 'Like 3/500-Across' out)" = 124998 ]
+
 # With other letters, all 250,000 lines are dropped.
 sed -n 2,501p large.txt | tr QJ AB > new.txt
 expect_exit 1 "$PROGRAM" regrid large.txt --grid new.txt

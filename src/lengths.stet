@@ -76,12 +76,13 @@ fn read_length(inside: [Token]) -> StatedLength? {
 fn find_one_word(inside: [Token]) -> Int? {
   for at in 1..inside.size {
     [comma, count, noun, ..] = inside[at - 1..] else break
-    is_one = count.is_one_of(["one"]) or (count.kind == :number and count.text == "1")
-    if comma.is_one_of([","]) and is_one and noun.is_one_of(["word"]) { return at }
+    if comma.is_one_of([","]) and is_one(count) and noun.is_one_of(["word"]) { return at }
   }
 
   none
 }
+
+fn is_one(token: Token) -> Bool { token.is_one_of(["one"]) or count_in(token) == 1 }
 
 // Reads the count in "two words", "3 Latin wds." or "two five-letter words".
 fn read_word_count(note: [Token]) -> Int? {
@@ -111,33 +112,38 @@ fn start_of_note(inside: [Token]) -> Int? {
     return none
   }
 
+  min(first_word, start_of_first_count(inside) else first_word)
+}
+
+fn start_of_first_count(inside: [Token]) -> Int? {
   plural = inside.find_where(token => token.is_one_of(["words", "wds"]))
-  start = if plural is some(noun) { start_of_count(inside, noun) } else { none }
-  min(first_word, min(start else first_word, start_of_singular_count(inside) else first_word))
+  start_of_singular_count(inside[..plural else inside.size]) else start_of_count(inside, try plural)
 }
 
 // Finds the 1 of "1 hyphenated word" or the 2 of "2-word phrase". The 7 of (7 hyphenated word) is
 // the length.
 fn start_of_singular_count(inside: [Token]) -> Int? {
-  noun = try inside.find_where(token => token.is_one_of(["word", "wd"]))
+  noun = try inside.find_where(token => token.is_one_of(singular_nouns))
   start = try start_of_count(inside, noun)
-  is_count = inside[start].text == "1" or inside[start + 1..noun].all(token => token.is_dash())
+  is_count = is_one(inside[start]) or inside[start + 1..noun].all(token => token.is_dash())
   if is_count { start } else { none }
 }
 
 // Goes back from the noun to the first number that's about the words, and so belongs to the note.
 // That's the 2 of "2 words", "2 Fr. words", "2 5-letter words" and "2 or 3 words".
 fn start_of_count(inside: [Token], noun: Int) -> Int? {
+  is_singular = inside[noun].is_one_of(singular_nouns)
   var start: Int? = none, is_count = false, is_beside_noun = true
   for at, token in reverse inside[..noun] {
     if token.is_one_of([";", ":"]) { break }
     if token.is_one_of([",", "letters"]) { is_beside_noun = false }
-    if count_in(token) is none { continue }
+    if count_in(token) is none and not (is_singular and is_one(token)) { continue }
 
     // The 7 of (7, hyphenated words) or (7 - five-letter words) is the length.
     next = inside[at + 1]
+    is_nearest = start is none and is_beside_noun
     if next.is_one_of([",", "."]) { break }
-    if start is not none and next.is_dash() and next.follows_space { break }
+    if next.is_dash() and next.follows_space and not is_nearest { break }
 
     // Both ends of a range, such as 2-3, are about the same thing.
     if not starts_a_range(inside[at..]) { is_count = not describes_words(inside[at..noun + 1]) }
@@ -166,9 +172,11 @@ fn starts_a_range(tokens: [Token]) -> Bool {
 // "1960s words" from a count.
 fn describes_words(phrase: [Token]) -> Bool {
   [_, next, _, ..] = phrase else return false
-  if next.is_one_of(other_nouns) { return true }
+  if next.is_one_of(other_nouns) or next.is_one_of(["syllable"]) { return true }
   not next.follows_space and (next.kind == :word or (next.is_dash() and phrase.size > 3))
 }
+
+const singular_nouns = ["word", "wd"]
 
 // A number before one of these doesn't count words.
 const other_nouns = ["letter", "letters", "across", "down"]

@@ -63,6 +63,7 @@ const descriptions = [
   "four- and six-letter ",
   "4- and 6-letter ",
   "3-syllable ",
+  "three syllable ",
   "19th-century ",
 ]
 
@@ -75,12 +76,7 @@ fn expect_count_apart(sizes: [u32], opening: Str, count: Int, rest: Str) {
 
 type Count = Int where 1 <= it <= 10
 
-test "a count is never part of the length, and reads the same in digits as spelled out" (
-  drawn: WordSizes,
-  count: Count,
-  picks: [u8; 4],
-) {
-  sizes = drawn.map(size => u32(size))
+fn expect_counts_apart(sizes: [u32], count: Count, picks: [u8; 4]) {
   numbers = sizes.map(size => "{size}").join(pick([",", ", ", "-", " "], picks[0]))
   opening = numbers + pick([", ", ",", "; ", " ", " – ", " letters, "], picks[1])
   ending = if count == 1 {
@@ -96,7 +92,20 @@ test "a count is never part of the length, and reads the same in digits as spell
   }
 }
 
-test "nor is a count that begins a longer note" {
+test "a count is never part of the length, and reads the same in digits as spelled out" (
+  sizes: WordSizes,
+  count: Count,
+  picks: [u8; 4],
+) {
+  expect_counts_apart(sizes.map(size => u32(size)), count, picks)
+}
+
+test "that holds for every mix of punctuation" {
+  picks = [u8(each(0..4)), u8(each(0..6)), u8(each(0..4)), 0]
+  for count in 1..=2 { expect_counts_apart([1, 1], count, picks) }
+}
+
+test "a count that begins a longer note isn't part of the length either" {
   rest = each(
     " short, common words",
     " 5-letter, Latin words",
@@ -124,6 +133,8 @@ test "a length's last number isn't taken for a count" {
   expect length_of("(7{note})")?.words == [7]
   expect length_of("(3,4{note})")?.words == [3, 4]
 }
+
+expect length_of("(4-1 one word, hyphenated)")?.words == [4, 1]
 
 test "one word only makes a length straight after its numbers and a comma" {
   text = each(

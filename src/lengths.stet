@@ -145,8 +145,8 @@ fn start_of_count(inside: [Token], noun: Int) -> Int? {
     if next.is_one_of([",", "."]) { break }
     if next.is_dash() and next.follows_space and not is_nearest { break }
 
-    // Both ends of a range, such as 2-3, are about the same thing.
-    if not starts_a_range(inside[at..]) { is_count = not describes_words(inside[at..noun + 1]) }
+    // Both numbers of "2-3" or "four and six" are about the same thing.
+    if not starts_a_pair(inside[at..]) { is_count = not describes_words(inside[at..noun + 1]) }
 
     // Further back, a count has to stand apart from the length, as in (7, 2 short, common words).
     stands_apart = at > 0 and token.follows_space and inside[at - 1].is_one_of([",", ";"])
@@ -154,9 +154,7 @@ fn start_of_count(inside: [Token], noun: Int) -> Int? {
     if not is_count { continue }
 
     // The 7 of (7 two words) is the length, but another count may come before an "or".
-    if at == 0 or not (inside[at - 1].is_one_of(["and", "or", "to"]) or inside[at - 1].is_dash()) {
-      break
-    }
+    if at == 0 or not (inside[at - 1].is_one_of(conjunctions) or inside[at - 1].is_dash()) { break }
 
     is_beside_noun = false
   }
@@ -164,8 +162,10 @@ fn start_of_count(inside: [Token], noun: Int) -> Int? {
   start
 }
 
-fn starts_a_range(tokens: [Token]) -> Bool {
-  tokens is [_, dash, end, ..] and dash.is_dash() and end.kind == :number and not end.follows_space
+fn starts_a_pair(tokens: [Token]) -> Bool {
+  [_, link, other, ..] = tokens else return false
+  if link.is_dash() { return other.kind == :number and not other.follows_space }
+  link.is_one_of(conjunctions) and (count_in(other) is not none or is_one(other))
 }
 
 // Given a phrase from a number to its noun, tells "5-letter words", "4- and 6-letter words" and
@@ -176,6 +176,7 @@ fn describes_words(phrase: [Token]) -> Bool {
   not next.follows_space and (next.kind == :word or (next.is_dash() and phrase.size > 3))
 }
 
+const conjunctions = ["and", "or", "to", "&", "/"]
 const singular_nouns = ["word", "wd"]
 
 // A number before one of these doesn't count words.

@@ -62,6 +62,8 @@ const descriptions = [
   "twenty-one-letter ",
   "four- and six-letter ",
   "4- and 6-letter ",
+  "four and six letter ",
+  "4/6-letter ",
   "3-syllable ",
   "three syllable ",
   "19th-century ",

@@ -144,3 +144,9 @@ the first clue `1,2 Sentry after dark (8, 2 four-letter words)`.
   `(2-3,6) = ON/OFF SWITCH`. Yet `(5 and 3 letters)` passes for five squares.
 - **An apostrophe other than `'s` hides an answer in capitals.** In examples/blocked.txt, a clue for
   5 across that says `TRADE'd` or `d'TRADE` passes and is printed.
+
+## 2027-01-08, since those reviews
+
+These are fixed: the first review's bug 1, its close draft and `(5, one word)`, and the second's bugs 1,
+2 and 4. The owner chose to leave the other two bugs, and `see 3" nails`, to a backslash, which README.md
+describes.

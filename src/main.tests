@@ -114,6 +114,8 @@ test "input that can't be read prints nothing but the reason" with scenarios {
     expect run_command("solution -") == refusal("there's no line that says \"Grid:\"")
     expect run_command("solution -", input: "Grid:\nAB\nA\nAcross:\nDown:")
       == refusal("line 3: this row has 1 square, but the first has 2")
+    expect run_command("check -", input: "Grid:\nCAT\nO#\nWET\nAcross:\nDown:\n")
+      == refusal("line 3: this row has 2 squares, but the first has 3")
 
     (file, reason) = each(
       ("Grid:", "the grid has no rows"),
@@ -1025,4 +1027,120 @@ test "a title's serial number is printed, in today's puzzle and the previous one
       input: blocked.replace("Night Shift", title),
     ) == CommandResult { stdout: page }
   })
+}
+
+test "the solution prints a note that the blank puzzle would withhold" with scenarios {
+  file = barred.replace("Setter: Wren", "Setter: Wren\nNote: 7 across is ONE")
+  lists = "Across\n1 LAMP\n5 GO\n6 TEA\n7 ONE\n\nDown\n1 LATE\n2 AGE\n3 MOAN\n4 PAGE\n"
+  with_tool(() => {
+    expect run_command("solution -", input: file) == CommandResult {
+      exit_code: 1,
+      stdout: "Late Tea\nSet by Wren\n7 across is ONE\nSolution\n\n{barred_grid}\n{lists}",
+      stderr: "crossproof: not ready to publish: 1 correction to make\n",
+    }
+  })
+}
+
+test "the grid's corrections come first, then each line's, then missing clues" with scenarios {
+  file = "Grid:\nCAT#S\nO#?##\nWET##\nAcross:\n3 Damp [3]\n1 Pet, like 1-Across (3)\nDown:\nMilker (3)\n2 Child (3)\n"
+  expected = """
+    grid: row 1, column 5 isn't part of any entry
+    grid: row 2, column 3 has no letter
+    line 7, 1 across: this is listed after 3 across
+    line 7, 1 across: the clue refers to itself
+    line 9: expected a clue that begins with its number, as in "1 " or "1,5 "
+    1 down: there's no clue for COW, which starts at row 1, column 1
+    6 corrections.
+    """
+
+  expect_corrections(file, expected)
+}
+
+test "a count is kept out of the length, and one word is compared with the answer" with scenarios {
+  file = blocked_with(
+    [
+      "1,2 Sentry after dark (8,2 in two words)",
+      "4,1 down Business jottings (10, 2 short, common words) = TRADE NOTES",
+      "5,3 Allied step (10, one word) = SIDED TREAD",
+    ],
+    ["1 See 4 across", "2 See 1 across (5, 1 hyphenated word)", "3 See 5 across"],
+  )
+  expected = """
+    line 10, 5 across: the words of "SIDED TREAD" are (5,5), which isn't what the clue says
+    1 correction.
+    """
+
+  expect_corrections(file, expected)
+}
+
+test "the blank puzzle withholds a note, a length's note and a possessive" with scenarios {
+  file = "Title: Cat Nap No. \\1\nNote: 3 across is wet\n\n" + cat_with(
+    ["1 Pet (3, one word: CAT)", `3 Dry \= not this (3) = WET`],
+    ["1 Cow's other name (3)", "2 Child (3)* "],
+  )
+  expected = """
+    Cat Nap No. 1
+    [withheld]
+
+    ┏━━━┯━━━┯━━━┓
+    ┃1  │   │2  ┃
+    ┃   │   │   ┃
+    ┠───┼───┼───┨
+    ┃   │███│   ┃
+    ┃   │███│   ┃
+    ┠───┼───┼───┨
+    ┃3  │   │   ┃
+    ┃   │   │   ┃
+    ┗━━━┷━━━┷━━━┛
+
+    Across
+    1 [withheld]
+    3 Dry = not this (3)
+
+    Down
+    1 [withheld] (3)
+    2 Child (3)*
+
+    """
+
+  with_tool(() => {
+    expect run_command("blank -", input: file) == CommandResult {
+      exit_code: 1,
+      stdout: expected,
+      stderr: "crossproof: not ready to publish: 3 corrections to make\n",
+    }
+  })
+}
+
+test "a line may begin 4a.Buy, and the 1 of \"1/2 and 3 down\" may be across" with scenarios {
+  file = blocked_with(
+    ["1,2 Sentry after dark (5,5)", "4a.Buy (5)", "5 Allied (5)"],
+    ["1 Jottings on 1/2 and 3 down (5)", "2 See 1 across", "3 Step (5)"],
+  )
+  expect_pass(file)
+}
+
+test "regrid marks a lost reference in a length, and hides a number beside one" with scenarios {
+  file = blocked_with(
+    ["1 Dark time (5)", "4 Buy (5)", "5 Allied, as we see 3 4-Across deals (5)"],
+    ["1 Jottings (5, one word, like 4-Across)", "2 Sentry (5)", "3 Step (5)"],
+  )
+  rows = "NIGHT\nO#U#R\nTRACE\nE#R#A\nSIDED"
+  expected = cat_with(
+    ["1 Dark time (5)", "4 (5) = TRACE", `5 Allied, as we see \3 [lost] deals (5)`],
+    ["1 Jottings (5, one word, like [lost])", "2 Sentry (5)", "3 Step (5)"],
+    rows,
+  )
+  expect_regrid(file, rows, 1, expected, [
+    "line 9: dropped the clue for 4 across",
+    "not ready to publish: 3 corrections to make",
+  ])
+}
+
+test "regrid keeps a note's joined numbers from naming a linked answer by chance" with scenarios {
+  down = ["1/2 Calf (3,3)", "2 See 1"]
+  file = "Note: Start with 3/2-Down\n\n" + cat_with(["3 Pet (3)"], down, "C#T\nO#O\nW#T\n###\nCAT")
+  rows = "CAT\nO#O\nW#T"
+  expected = "Note: Start with 1-Across/2-Down\n\n" + cat_with(["1 Pet (3)"], down, rows)
+  expect_regrid(file, rows, 0, expected, [])
 }

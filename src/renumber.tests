@@ -124,3 +124,13 @@ test "only a slash or a comma with no spaces joins numbers, and all of them coun
   )
   expect moved("7 See {reference}", "1a>5a 1d>3d 2d>2d", "1d/2d") == "7 See {expected}"
 }
+
+test "each number is mended by itself before joined numbers are told from a linked answer" {
+  expect moved("7 Like 3 and 5/2-Down", "3d>6a 5a>1a 1d>1d 2d>2d", "1d/2d")
+    == "7 Like 6-Across and 1-Across/2-Down"
+}
+
+test "a number that's too large to read isn't hidden if a mend takes it out of a list" {
+  expect moved("7 Like 9999999999, 4D and 5 across", "4d>3d 5a>5a")
+    == "7 Like 9999999999, 3-Down and 5 across"
+}

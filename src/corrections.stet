@@ -1,7 +1,7 @@
 // What can be wrong with a crossword, and how it's put to the editor.
-import ./clue { Unreadable }
 import ./layout { Position }
 import ./numbering { Label }
+import ./parts { Unreadable }
 
 pub type Correction =
   | in_grid(GridFault)

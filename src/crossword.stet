@@ -1,13 +1,14 @@
 // Reads the file that the desk receives: a heading, the filled grid and the two lists of clues.
 import printf
 import unicode
-import ./clue { Clue, Unreadable, links_among, read_clue }
+import ./clue { Clue, links_among, read_clue }
 import ./layout { Direction }
 import ./grid { Grid, Line, read_grid }
 import ./heading { HeadingLine, read_heading_line }
 import ./lengths { NumberTooLarge }
 import ./links { Links }
 import ./numbering { Numbering }
+import ./parts { Unreadable }
 
 pub data UnreadableLine { line: Int, reason: Unreadable }
 

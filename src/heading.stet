@@ -2,7 +2,7 @@
 import ./links { Links }
 import ./mentions { find_lost, references_in, says_lost }
 import ./numbering { Label, Numbering }
-import ./tokens { Token, printed, tokenize, with_thousands_joined }
+import ./tokens { Token, printed, tokenize, with_thousands_joined, words_and_numbers }
 
 // A title may play with numbers and capitals, as in "2 DOWN, 1 TO GO", but a note means what it
 // says.
@@ -46,7 +46,7 @@ fn heading_from(
     line,
     printed: "{field.printed_prefix}{printed(tokens)}",
     field,
-    words: searched.filter(token => token.kind is :word | :number).map(token => token.text),
+    words: words_and_numbers(searched),
     references: links.resolve(references, tokens, :across, numbering),
     lost_after: lost.map(at => references.count(mention => mention.at < at)),
   }

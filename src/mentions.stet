@@ -66,6 +66,12 @@ fn is_joint(tokens: [Token], at: Int) -> Bool {
 // later parts.
 pub data Head { first: Label, later_parts: List<Mention>, size: Int }
 
+pub fn Head.entries(self, list: Direction, numbering: Numbering) -> List<Label> {
+  var entries: List<Label> = [@first]
+  for part in @later_parts { entries.push(part.resolve(list, numbering)) }
+  entries
+}
+
 // A direction that follows a number, and the position of the token after it.
 data Suffix { direction: Direction, end: Int }
 

@@ -1,9 +1,9 @@
 // What `regrid` tells the editor about the lines of the old file.
-import ./clue { split_line }
 import ./layout { Direction }
 import ./heading { Field }
 import ./mentions { Mention, references_in }
 import ./numbering { Label }
+import ./parts { Parts }
 import ./renumber { Change, mentions_in }
 import ./tokens { Token, tokenize, with_thousands_joined }
 
@@ -25,11 +25,8 @@ pub fn Notice.sort_key(self) -> (Int, Int) {
   }
 }
 
-pub fn doubts_in_clue(line: Str, list: Direction, change: Change) -> List<Int> {
-  tokens = tokenize(line)
-  split = split_line(tokens, list)
-  wording = tokens[split.head.size..split.wording_end]
-  doubts_in(wording, mentions_in(wording, :wording), change)
+pub fn doubts_in_clue(parts: Parts, change: Change) -> List<Int> {
+  doubts_in(parts.wording, mentions_in(parts.wording, :wording), change)
 }
 
 // The text is what follows the field's key.

@@ -7,7 +7,9 @@ import ./layout { Direction }
 import ./matching { Kept, kept_entries }
 import ./notices { Notice, doubts_in_clue, doubts_in_heading }
 import ./numbering { Label }
+import ./parts { parts_of }
 import ./renumber { Change }
+import ./tokens { tokenize }
 
 // The puzzle before the change, and the tidied lines that it was read from.
 pub type OldPuzzle { crossword: Crossword, lines: List<Text> }
@@ -122,12 +124,11 @@ fn Draft.carry_heading(edit self, heading: HeadingLine, text: Str, change: Chang
 }
 
 fn Draft.carry_clue(edit self, clue: Clue, text: Str, change: Change) {
-  list = clue.label().direction
-  @listed.push(Listed { label: change.kept[clue.label()], text: change.renumber_clue(text, list) })
+  tokens = tokenize(text)
+  parts = parts_of(tokens, clue.label().direction)
+  @listed.push(Listed { label: change.kept[clue.label()], text: change.renumber_clue(parts) })
   for label in clue.entries { @covered.add(change.kept[label]) }
-  for number in doubts_in_clue(text, list, change) {
-    @notices.push(:check_by_eye(clue.line, number))
-  }
+  for number in doubts_in_clue(parts, change) { @notices.push(:check_by_eye(clue.line, number)) }
 }
 
 // Returns their positions among the clues.

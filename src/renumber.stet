@@ -1,14 +1,14 @@
 // Rewrites a line, so that it names the same words after a change to the grid.
-import ./clue { split_line }
 import ./edits { Edit, Edits, edited }
 import ./layout { Direction }
 import ./lengths { NumberTooLarge, last_length_in }
 import ./links { Links }
 import ./matching { Kept }
 import ./mentions {
-  Head, Mention, ReferenceReader, joined_runs, may_be_reference, read_head, read_see, references_in,
+  Mention, ReferenceReader, joined_runs, may_be_reference, read_head, read_see, references_in,
 }
 import ./numbering { Label, Numbering }
+import ./parts { Parts }
 import ./tokens { Token, tokenize, written }
 
 pub data Change {
@@ -29,14 +29,12 @@ pub type Part = wording | note
 type Targets = Map<Int, Label>
 
 // The clue's own entries all have to be kept.
-pub fn Change.renumber_clue(self, line: Str, list: Direction) -> Text {
-  tokens = tokenize(line)
-  split = split_line(tokens, list)
-  lists = Lists { before: list, after: @kept[split.head.first].direction }
-  wording = @renumber(tokens[split.head.size..split.wording_end], :wording, lists)
-  length = @renumber(tokens[split.wording_end..split.answer_start], :note, lists)
-  rest = kept_as_wording(wording, length) + length + written(tokens[split.answer_start..])
-  @renumber_head(tokens[..split.head.size], split.head, rest, lists) + rest
+pub fn Change.renumber_clue(self, parts: Parts) -> Text {
+  lists = Lists { before: parts.head.first.direction, after: @kept[parts.head.first].direction }
+  wording = @renumber(parts.wording, :wording, lists)
+  length = @renumber(parts.length, :note, lists)
+  rest = kept_as_wording(wording, length) + length + written(parts.answer)
+  @renumber_head(parts, rest, lists) + rest
 }
 
 // "(1-Across/5 down, in other words)" would be taken for a length, and what follows for the answer.
@@ -56,7 +54,8 @@ pub fn Change.renumber_note(self, text: Str) -> Text {
   @renumber(tokenize(text), :note, Lists { before: :across, after: :across })
 }
 
-fn Change.renumber_head(self, tokens: [Token], head: Head, rest: Str, lists: Lists) -> Text {
+fn Change.renumber_head(self, parts: Parts, rest: Str, lists: Lists) -> Text {
+  Parts { numbers: tokens, head, .. } = parts
   var edits: Edits = Map()
   for part in head.later_parts {
     target = @kept[part.resolve(lists.before, @before)]

@@ -1,4 +1,5 @@
 import ./helpers { grid_of }
+import ./parts { parts_of }
 
 fn label_from(name: Str) -> Label {
   number = name[..name.size - 1].to_int() else panic("a name is like 12a or 12d")
@@ -23,7 +24,8 @@ fn moved(line: Str, moves: Str, linked: Str = "") -> Text {
 
   new_links = old_links.carried_over(kept)
   change = Change { before: grid.numbering, after: grid.numbering, kept, old_links, new_links }
-  change.renumber_clue(line, :across)
+  tokens = tokenize(line)
+  change.renumber_clue(parts_of(tokens, :across))
 }
 
 test "a clue's numbers change only their digits, if that's enough" {

@@ -74,6 +74,11 @@ pub fn Token.written(self) -> Text {
 
 pub fn written(tokens: [Token]) -> Text { tokens.map(token => token.written()).join("") }
 
+// Leaves out the marks, and whatever a backslash hides.
+pub fn words_and_numbers(tokens: [Token]) -> List<Text> {
+  tokens.filter_map(token => if token.kind is :word | :number { copy token.text } else { none })
+}
+
 // Whether this is one of the given words or marks, in any case.
 pub fn Token.is_one_of(self, choices: [Str]) -> Bool {
   @kind is :word | :mark and choices.any(choice => @text.equals_no_case_ascii(choice))

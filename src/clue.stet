@@ -3,9 +3,10 @@ import ./grid { Line }
 import ./layout { Direction }
 import ./lengths { NumberTooLarge, StatedLength }
 import ./links { Links }
-import ./mentions { find_lost, read_see, references_in, says_lost, stated_direction }
+import ./mentions { find_lost, says_lost, stated_direction }
 import ./numbering { Label, Numbering }
 import ./parts { Parts, Unreadable, has_letters, parts_ignore_the_answer, parts_of }
+import ./passage { Passage }
 import ./tokens { Token, printed, tokenize, words_and_numbers }
 
 // What the solver sees of a clue. Each part begins with any space that the setter left before it.
@@ -64,13 +65,14 @@ fn clue_from(
   claim if succeeds { (result.lost_after is not none) == says_lost(tokens) }
 
   parts = parts_of(tokens, list)
-  see = read_see(parts.wording)
-  in_wording = if see.is_empty() { references_in(parts.wording) } else { copy see }
-  in_length = references_in(parts.length)
+  wording = Passage(parts.wording, :wording)
+  is_see_line = wording.form is :see_line(_)
+  in_wording = wording.mentions()
+  in_length = Passage(parts.length, :note).mentions()
   named = links.resolve(in_wording, parts.wording, list, numbering)
 
   // A "See" line's first number is where it leads.
-  first_reference = if see.is_empty() { 0 } else { 1 }
+  first_reference = if is_see_line { 1 } else { 0 }
   lost_after: Size? = find_lost(tokens).map(lost => {
     in_wording[first_reference..].count(mention => parts.numbers.size + mention.at < lost)
       + in_length.count(mention => parts.numbers.size + parts.wording.size + mention.at < lost)
@@ -79,10 +81,10 @@ fn clue_from(
   Clue {
     line,
     entries: parts.head.entries(list, numbering),
-    see: if see.is_empty() { none } else { named[0] },
+    see: if is_see_line { named[0] } else { none },
     references: named[first_reference..] + links.resolve(in_length, parts.length, list, numbering),
     lost_after,
-    words: searched_words(parts, is_see_line: not see.is_empty()),
+    words: searched_words(parts, is_see_line),
     printed: printed_parts(parts),
     answer: written_answer(parts.answer),
     length: parts.stated_length,

@@ -1,10 +1,11 @@
 // What `regrid` tells the editor about the lines of the old file.
 import ./layout { Direction }
 import ./heading { Field }
-import ./mentions { Mention, references_in }
+import ./mentions { Mention }
 import ./numbering { Label }
 import ./parts { Parts }
-import ./renumber { Change, mentions_in }
+import ./passage { Passage }
+import ./renumber { Change }
 import ./tokens { Token, tokenize, with_thousands_joined }
 
 pub type Notice = dropped(line: Int, label: Label) | check_by_eye(line: Int, number: Int)
@@ -26,7 +27,7 @@ pub fn Notice.sort_key(self) -> (Int, Int) {
 }
 
 pub fn doubts_in_clue(parts: Parts, change: Change) -> List<Int> {
-  doubts_in(parts.wording, mentions_in(parts.wording, :wording), change)
+  doubts_in(parts.wording, Passage(parts.wording, :wording).mentions(), change)
 }
 
 // The text is what follows the field's key.
@@ -35,7 +36,7 @@ pub fn doubts_in_heading(text: Str, field: Field, change: Change) -> List<Int> {
   match field {
     :title => doubts_in(with_thousands_joined(tokens), [], change)
     :setter => List()
-    :note => doubts_in(tokens, references_in(tokens), change)
+    :note => doubts_in(tokens, Passage(tokens, :note).mentions(), change)
   }
 }
 

@@ -4,11 +4,10 @@ import ./layout { Direction }
 import ./lengths { NumberTooLarge, last_length_in }
 import ./links { Links }
 import ./matching { Kept }
-import ./mentions {
-  Mention, ReferenceReader, joined_runs, may_be_reference, read_head, read_see, references_in,
-}
+import ./mentions { Mention, ReferenceReader, joined_runs, may_be_reference, read_head }
 import ./numbering { Label, Numbering }
 import ./parts { Parts }
+import ./passage { Passage, Role }
 import ./tokens { Token, tokenize, written }
 
 pub data Change {
@@ -21,9 +20,6 @@ pub data Change {
 
 // The list that a line was in, and the one that it goes in. They decide what its bare numbers mean.
 data Lists { before: Direction, after: Direction }
-
-// Only a clue's wording can be taken for a "See" line.
-pub type Part = wording | note
 
 // The entry that each reference has to be read as, by the position of its number.
 type Targets = Map<Int, Label>
@@ -77,8 +73,8 @@ fn Change.renumber_head(self, parts: Parts, rest: Str, lists: Lists) -> Text {
   edited(tokens, edits)
 }
 
-fn Change.renumber(self, tokens: [Token], part: Part, lists: Lists) -> Text {
-  mentions = mentions_in(tokens, part)
+fn Change.renumber(self, tokens: [Token], role: Role, lists: Lists) -> Text {
+  mentions = Passage(tokens, role).mentions()
   if mentions.is_empty() { return written(tokens) }
 
   named = @old_links.resolve(mentions, tokens, lists.before, @before)
@@ -95,13 +91,13 @@ fn Change.renumber(self, tokens: [Token], part: Part, lists: Lists) -> Text {
   // Edits move the numbers, but leave them in the same order.
   in_order: List<Label?> =
     digits_in(tokens).filter(at => edits.get(at) is not some(:lost)).map(at => copy targets.get(at))
-  @settled(edited(tokens, edits), in_order, part, lists.after)
+  @settled(edited(tokens, edits), in_order, role, lists.after)
 }
 
 // An edit can change how the numbers near it are read. So this reads the draft as `check` would,
 // and mends it, until each number is read as its target, or isn't read if it has none. That ends,
 // since no number needs the same edit twice.
-fn Change.settled(self, take draft: Text, in_order: [Label?], part: Part, list: Direction) -> Text {
+fn Change.settled(self, take draft: Text, in_order: [Label?], role: Role, list: Direction) -> Text {
   loop {
     tokens = tokenize(draft)
     var targets: Targets = Map()
@@ -110,7 +106,7 @@ fn Change.settled(self, take draft: Text, in_order: [Label?], part: Part, list: 
     }
 
     // A number that's too large to read can't be one of the targets.
-    edits = @mends(tokens, targets, part, list) catch NumberTooLarge(_) {
+    edits = @mends(tokens, targets, role, list) catch NumberTooLarge(_) {
       strays = digits_in(tokens).filter(at => tokens[at].kind == :number and not targets.has(at))
       Map.of(strays, at => (at, Edit.hide))
     }
@@ -120,17 +116,15 @@ fn Change.settled(self, take draft: Text, in_order: [Label?], part: Part, list: 
   }
 }
 
-fn Change.mends(self, tokens: [Token], targets: Targets, part: Part, list: Direction) -> Edits {
+fn Change.mends(self, tokens: [Token], targets: Targets, role: Role, list: Direction) -> Edits {
   guess = Guess { linked: @linked_targets(tokens, targets), tokens, list, numbering: @after }
-  see = see_line_in(tokens, part)
-  edits = if see.is_empty() {
-    reference_mends(tokens, targets, guess)
-  } else {
-    see_line_mends(see, targets, guess)
+  edits = match Passage(tokens, role).form {
+    :see_line(see) => see_line_mends(see, targets, guess)
+    :prose => reference_mends(tokens, targets, guess)
   }
 
   if edits.is_empty() and targets.size > 1 {
-    @link_mends(tokens, targets, part, list)
+    @link_mends(tokens, targets, role, list)
   } else {
     edits
   }
@@ -168,10 +162,10 @@ fn Change.link_mends(
   self,
   tokens: [Token],
   targets: Targets,
-  part: Part,
+  role: Role,
   list: Direction,
 ) -> Edits {
-  mentions = mentions_in(tokens, part)
+  mentions = Passage(tokens, role).mentions()
   var misread = Set<Int>(), edits: Edits = Map()
   for index, label in @new_links.resolve(mentions, tokens, list, @after) {
     if label != targets[mentions[index].at] { misread.add(mentions[index].at) }
@@ -215,15 +209,6 @@ fn see_line_mends(see: [Mention], targets: Targets, guess: Guess) -> Edits {
   }
 
   edits
-}
-
-pub fn mentions_in(tokens: [Token], part: Part) -> List<Mention> {
-  see = see_line_in(tokens, part)
-  if see.is_empty() { references_in(tokens) } else { see }
-}
-
-fn see_line_in(tokens: [Token], part: Part) -> List<Mention> {
-  if part == :wording { read_see(tokens) } else { List() }
 }
 
 // Returns the positions of the numbers, including those that a backslash hides.

@@ -2,7 +2,7 @@ import ./helpers { grid_of, pick }
 
 // The entries are 1, 3 and 4 across, and 1, 2 and 3 down.
 fn across(text: Str) -> Clue {
-  read_clue(Line { number: 1, text }, :across, grid_of("AB#CD\nEFGH#").numbering, Links())
+  read_clue(Line { number: 1, text }, :across, grid_of("AB#CD\nEFGH#").numbering).clue
 }
 
 fn names_of(labels: [Label]) -> Text { labels.map(label => "{label}").join(", ") }

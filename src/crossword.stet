@@ -1,7 +1,7 @@
 // Reads the file that the desk receives: a heading, the filled grid and the two lists of clues.
 import printf
 import unicode
-import ./clue { Clue, links_among, read_clue }
+import ./clue { Clue, Reading, links_among, read_clue }
 import ./layout { Direction }
 import ./grid { Grid, Line, read_grid }
 import ./heading { HeadingLine, read_heading_line }
@@ -9,6 +9,7 @@ import ./lengths { NumberTooLarge }
 import ./links { Links }
 import ./numbering { Numbering }
 import ./parts { Unreadable }
+import ./references { Reference }
 
 pub data UnreadableLine { line: Int, reason: Unreadable }
 
@@ -66,34 +67,38 @@ pub fn read_crossword(contents: Str) -> Crossword {
   }
 
   grid = read_grid(sections[:grid])
-  var crossword = Crossword { heading: [], grid, clues: [], unreadable: [] }
-  crossword.add_clues(sections[:across], :across)
-  crossword.add_clues(sections[:down], :down)
-  links = links_among(crossword.clues)
-  crossword.follow_links(texts, links)
-  crossword.heading = heading_lines.map(line => read_heading(line, crossword.grid.numbering, links))
-  crossword
+  Lists { clues, links, unreadable } =
+    read_lists(sections[:across], sections[:down], grid.numbering)
+  heading = heading_lines.map(line => read_heading(line, grid.numbering, links))
+  Crossword { heading, grid, clues, unreadable }
 }
 
-// One bad line doesn't stop the rest from being checked.
-fn Crossword.add_clues(edit self, lines: [Line], list: Direction) {
-  for line in lines {
-    @clues.push(read_clue(line, list, @grid.numbering, Links())) catch reason {
-      @unreadable.push(UnreadableLine { line: line.number, reason })
-    }
-  }
-}
+data Lists { clues: List<Clue>, links: Links, unreadable: List<UnreadableLine> }
 
-// The linked answers aren't known until every clue has been read, so this reads again each one that
-// names enough entries to refer to one.
-fn Crossword.follow_links(edit self, texts: [Text], links: Links) {
-  for edit clue in @clues {
-    if clue.references.size < (if clue.see is none { 2 } else { 1 }) { continue }
-    line = Line { number: clue.line, text: texts[clue.line - 1] }
-    clue = read_clue(line, clue.label().direction, @grid.numbering, links) catch _ {
-      panic("this line has been read before")
+fn read_lists(across: [Line], down: [Line], numbering: Numbering) -> Lists {
+  var clues = List<Clue>(), unreadable = List<UnreadableLine>()
+
+  // Joined numbers may name a linked answer that's further on, so their clues wait for the end.
+  var waiting = Map<Int, List<Reference>>()
+  for (list, lines) in [(Direction.across, across), (Direction.down, down)] {
+    for line in lines {
+      // One bad line doesn't stop the rest from being checked.
+      Reading { clue, references } = read_clue(line, list, numbering) catch reason {
+        unreadable.push(UnreadableLine { line: line.number, reason })
+        continue
+      }
+
+      if references.any(reference => reference.is_joined_to_next) {
+        waiting[clues.size] = references
+      }
+
+      clues.push(clue)
     }
   }
+
+  links = links_among(clues)
+  for index, references in waiting { clues[index].follow_links(references, links) }
+  Lists { clues, links, unreadable }
 }
 
 pub fn lines_of(contents: Str) -> List<Str> { contents.trim_prefix("\u{feff}").lines() }

@@ -1,7 +1,8 @@
 // Reads the Title:, Setter: and Note: lines, which are printed above the grid.
 import ./links { Links }
-import ./mentions { find_lost, references_in, says_lost }
+import ./mentions { count_before_lost, says_lost }
 import ./numbering { Label, Numbering }
+import ./passage { Passage }
 import ./tokens { Token, printed, tokenize, with_thousands_joined, words_and_numbers }
 
 // A title may play with numbers and capitals, as in "2 DOWN, 1 TO GO", but a note means what it
@@ -39,15 +40,19 @@ fn heading_from(
     (result.lost_after is not none) == (field == :note and says_lost(tokens))
   }
 
-  lost = if field.is_prose { find_lost(tokens) } else { none }
-  references = if field.is_prose { references_in(tokens) } else { List() }
+  references = if field.is_prose {
+    Passage(tokens, :note).references(:across, numbering)
+  } else {
+    List()
+  }
+
   searched = if field == :title { with_thousands_joined(tokens) } else { copy tokens }
   HeadingLine {
     line,
     printed: "{field.printed_prefix}{printed(tokens)}",
     field,
     words: words_and_numbers(searched),
-    references: links.resolve(references, tokens, :across, numbering),
-    lost_after: lost.map(at => references.count(mention => mention.at < at)),
+    references: links.resolve(references),
+    lost_after: if field.is_prose { count_before_lost(references, tokens) } else { none },
   }
 }

@@ -1,9 +1,8 @@
 // Finds the linked answer that a reference such as "1/2-Down" names.
 import ./layout { Direction }
 import ./matching { Kept }
-import ./mentions { Mention, joined_runs, stated_direction }
-import ./numbering { Label, Numbering }
-import ./tokens { Token }
+import ./numbering { Label }
+import ./references { Reference, joined_runs }
 
 // The entries of each real clue that has several.
 pub type Links { by_numbers: Map<List<Int>, List<List<Label>>> }
@@ -35,40 +34,32 @@ pub fn Links.carried_over(self, kept: Kept) -> Links {
   links
 }
 
-// Returns the entry that each mention names. They were read from these tokens, in this list.
-pub fn Links.resolve(
-  self,
-  mentions: [Mention],
-  tokens: [Token],
-  list: Direction,
-  numbering: Numbering,
-) -> List<Label> {
+// Returns the entry that each reference names.
+pub fn Links.resolve(self, references: [Reference]) -> List<Label> {
   // No linked answer changes a number, or a direction that's stated for it.
-  claim result.size == mentions.size
-  claim every index, mention in mentions {
-    result[index].number == mention.number
-      and if stated_direction(tokens, mention.at) is some(stated) and mention.direction == stated {
-        result[index].direction == stated
-      }
+  claim result.size == references.size
+  claim every index, reference in references {
+    result[index].number == reference.alone.number
+      and if reference.has_own_direction { result[index] == reference.alone }
   }
 
   var linked = Map<Int, Direction>()
-  for run in joined_runs(mentions, tokens) {
-    answer = @named_by(run, tokens) else continue
-    for index, mention in run { linked[mention.at] = answer[index].direction }
+  for run in joined_runs(references) {
+    answer = @named_by(run) else continue
+    for index, reference in run { linked[reference.at] = answer[index].direction }
   }
 
-  mentions.map(mention => {
-    direction = mention.own_direction(tokens) else linked.get(mention.at) else mention.direction
-    Mention { ..mention, direction }.resolve(list, numbering)
+  references.map(reference => {
+    if reference.has_own_direction { return reference.alone }
+    Label { ..reference.alone, direction: linked.get(reference.at) else reference.alone.direction }
   })
 }
 
 // Returns none unless just one answer has these numbers, and fits their directions.
-fn Links.named_by(self, run: [Mention], tokens: [Token]) -> List<Label>? {
-  answers = try @by_numbers.get(run.map(mention => mention.number))
+fn Links.named_by(self, run: [Reference]) -> List<Label>? {
+  answers = try @by_numbers.get(run.map(reference => reference.alone.number))
   [only] = answers.filter(answer => {
-    every index, mention in run { mention.allows(answer[index].direction, tokens) }
+    every index, reference in run { reference.allows(answer[index].direction) }
   }) else return none
 
   only

@@ -2,6 +2,7 @@
 import ./layout { Direction }
 import ./lengths { number_in }
 import ./numbering { Label, Numbering }
+import ./references { Reference }
 import ./tokens { Token }
 
 // An entry as the setter named it, which may leave out the direction. `at` is the position of its
@@ -29,30 +30,12 @@ pub fn Mention.resolve(self, list: Direction, numbering: Numbering) -> Label {
 }
 
 // In "1/2 and 3 down", the list's direction is the 2's own, as in "1/2 down", but not the 1's.
-pub fn Mention.own_direction(self, tokens: [Token]) -> Direction? {
-  if is_joint(tokens, @at + 1) { none } else { @direction }
+pub fn Mention.has_own_direction(self, tokens: [Token]) -> Bool {
+  @direction is not none and not is_joint(tokens, @at + 1)
 }
 
-// Whether this could be a part of a linked answer that runs that way.
-pub fn Mention.allows(self, direction: Direction, tokens: [Token]) -> Bool {
-  (@own_direction(tokens) else direction) == direction
-}
-
-// Returns each run of two or more mentions that are joined, as in "1/2-Down" or "1A,2D,5D".
-pub fn joined_runs(mentions: [Mention], tokens: [Token]) -> List<[Mention]> {
-  var runs = List<[Mention]>(), start = 0
-  for index, mention in mentions {
-    if mentions.get(index + 1) is some(next)
-        and is_joint(tokens, next.at - 1)
-        and end_with_hyphen(tokens, mention.at) == next.at - 1 {
-      continue
-    }
-
-    if index > start { runs.push(mentions[start..index + 1]) }
-    start = index + 1
-  }
-
-  runs
+pub fn Mention.is_joined_to(self, next: Mention, tokens: [Token]) -> Bool {
+  is_joint(tokens, next.at - 1) and end_with_hyphen(tokens, @at) == next.at - 1
 }
 
 // Whether there's a / or a comma here that leads into a number, with no space on either side.
@@ -171,17 +154,19 @@ spec fn Mention.is_at(self, tokens: [Token], at: Int) -> Bool {
     and (stated_direction(tokens, at) is none or stated_direction(tokens, at) == @direction)
 }
 
+pub spec fn has_every_number(mentions: [Mention], wording: [Token]) -> Bool {
+  every at in 0..wording.size {
+    if wording[at].kind == :number {
+      any mention in mentions { mention.is_at(wording, at) }
+    }
+  }
+}
+
 // If the wording is no more than "See" and some entries, as in "See 1,5", "See clue 1" or
 // "(See 1- and 5-Down)", returns each of them. Otherwise it returns nothing, as it does for a
 // riddle such as "See 2?".
 pub fn read_see(wording: [Token]) -> List<Mention> {
-  claim if succeeds and not result.is_empty() {
-    every at in 0..wording.size {
-      if wording[at].kind == :number {
-        any mention in result { mention.is_at(wording, at) }
-      }
-    }
-  }
+  claim if succeeds and not result.is_empty() { has_every_number(result, wording) }
 
   see = wording.find_where(token => token.kind != :mark) else return []
   if not wording[see].is_one_of(["see"]) { return [] }
@@ -436,8 +421,14 @@ pub spec fn says_lost(tokens: [Token]) -> Bool {
   }
 }
 
+// If the tokens say [lost], returns how many of their references come before that.
+pub fn count_before_lost(references: [Reference], tokens: [Token]) -> Size? {
+  lost = try find_lost(tokens)
+  references.count(reference => reference.at < lost)
+}
+
 // Returns the position of the first [lost] that no backslash hides.
-pub fn find_lost(tokens: [Token]) -> Int? {
+fn find_lost(tokens: [Token]) -> Int? {
   claim (result is not none) == says_lost(tokens)
 
   for at in 0..tokens.size {

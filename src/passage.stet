@@ -1,5 +1,8 @@
 // Decides how a stretch of a line is searched for the entries that it names.
-import ./mentions { Mention, read_see, references_in }
+import ./layout { Direction }
+import ./mentions { Mention, has_every_number, read_see, references_in }
+import ./numbering { Numbering }
+import ./references { Reference, has_references, references_from }
 import ./tokens { Token }
 
 // A note is a heading's or a length's. Only a clue's wording can be taken for a "See" line.
@@ -7,7 +10,8 @@ pub type Role = wording | note
 
 pub type Form = see_line(List<Mention>) | prose
 
-pub data Passage { tokens: [Token], form: Form }
+pub type Passage { pub readonly tokens: [Token], pub readonly form: Form }
+  claim if @form is :see_line(mentions) { has_every_number(mentions, @tokens) }
 
 pub fn Passage.new(tokens: [Token], role: Role) -> Passage {
   see = if role == :wording { read_see(tokens) } else { List() }
@@ -19,4 +23,12 @@ pub fn Passage.mentions(self) -> List<Mention> {
     :see_line(mentions) => mentions
     :prose => references_in(@tokens)
   }
+}
+
+pub fn Passage.references(self, list: Direction, numbering: Numbering) -> List<Reference> {
+  claim if succeeds {
+    has_references(result, @tokens, is_see_line: @form is :see_line(_))
+  }
+
+  references_from(@mentions(), @tokens, list, numbering)
 }

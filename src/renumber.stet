@@ -4,10 +4,11 @@ import ./layout { Direction }
 import ./lengths { NumberTooLarge, last_length_in }
 import ./links { Links }
 import ./matching { Kept }
-import ./mentions { Mention, ReferenceReader, joined_runs, may_be_reference, read_head }
+import ./mentions { Mention, ReferenceReader, may_be_reference, read_head }
 import ./numbering { Label, Numbering }
 import ./parts { Parts }
 import ./passage { Passage, Role }
+import ./references { joined_runs, references_from }
 import ./tokens { Token, tokenize, written }
 
 pub data Change {
@@ -74,17 +75,17 @@ fn Change.renumber_head(self, parts: Parts, rest: Str, lists: Lists) -> Text {
 }
 
 fn Change.renumber(self, tokens: [Token], role: Role, lists: Lists) -> Text {
-  mentions = Passage(tokens, role).mentions()
-  if mentions.is_empty() { return written(tokens) }
+  references = Passage(tokens, role).references(lists.before, @before)
+  if references.is_empty() { return written(tokens) }
 
-  named = @old_links.resolve(mentions, tokens, lists.before, @before)
+  named = @old_links.resolve(references)
   var edits: Edits = Map(), targets: Targets = Map()
-  for index, mention in mentions {
+  for index, reference in references {
     if @kept.get(named[index]) is some(target) {
-      edits[mention.at] = :digits(target.number)
-      targets[mention.at] = target
+      edits[reference.at] = :digits(target.number)
+      targets[reference.at] = target
     } else {
-      edits[mention.at] = :lost
+      edits[reference.at] = :lost
     }
   }
 
@@ -117,7 +118,7 @@ fn Change.settled(self, take draft: Text, in_order: [Label?], role: Role, list: 
 }
 
 fn Change.mends(self, tokens: [Token], targets: Targets, role: Role, list: Direction) -> Edits {
-  guess = Guess { linked: @linked_targets(tokens, targets), tokens, list, numbering: @after }
+  guess = Guess { linked: @linked_targets(tokens, targets, list), tokens, list, numbering: @after }
   edits = match Passage(tokens, role).form {
     :see_line(see) => see_line_mends(see, targets, guess)
     :prose => reference_mends(tokens, targets, guess)
@@ -136,7 +137,7 @@ fn Change.mends(self, tokens: [Token], targets: Targets, role: Role, list: Direc
 data Guess { linked: Targets, tokens: [Token], list: Direction, numbering: read Numbering }
 
 fn Guess.resolve(self, mention: Mention) -> Label {
-  if @linked.get(mention.at) is some(target) and mention.allows(target.direction, @tokens) {
+  if @linked.get(mention.at) is some(target) and not mention.has_own_direction(@tokens) {
     target
   } else {
     mention.resolve(@list, @numbering)
@@ -144,11 +145,12 @@ fn Guess.resolve(self, mention: Mention) -> Label {
 }
 
 // Returns those that are joined, and together are the entries of a linked answer.
-fn Change.linked_targets(self, tokens: [Token], targets: Targets) -> Targets {
+fn Change.linked_targets(self, tokens: [Token], targets: Targets, list: Direction) -> Targets {
   meant =
     targets.map((at, label) => Mention { at, number: label.number, direction: label.direction })
   var linked: Targets = Map()
-  for run in joined_runs(meant, tokens) {
+  references = references_from(meant, tokens, list, @after)
+  for run in joined_runs(references) {
     if not @new_links.has_once(run.map(mention => targets[mention.at])) { continue }
     for mention in run { linked[mention.at] = targets[mention.at] }
   }
@@ -165,13 +167,13 @@ fn Change.link_mends(
   role: Role,
   list: Direction,
 ) -> Edits {
-  mentions = Passage(tokens, role).mentions()
+  mentions = Passage(tokens, role).references(list, @after)
   var misread = Set<Int>(), edits: Edits = Map()
-  for index, label in @new_links.resolve(mentions, tokens, list, @after) {
+  for index, label in @new_links.resolve(mentions) {
     if label != targets[mentions[index].at] { misread.add(mentions[index].at) }
   }
 
-  for run in joined_runs(mentions, tokens) {
+  for run in joined_runs(mentions) {
     last = run.last_where(mention => misread.has(mention.at)) else continue
     edits[last.at] = :in_full(targets[last.at])
   }

@@ -76,7 +76,7 @@ pub fn written(tokens: [Token]) -> Text { tokens.map(token => token.written()).j
 
 // Leaves out the marks, and whatever a backslash hides.
 pub fn words_and_numbers(tokens: [Token]) -> List<Text> {
-  tokens.filter_map(token => if token.kind is :word | :number { copy token.text } else { none })
+  tokens.filter(token => token.kind is :word | :number).map(token => token.text)
 }
 
 // Whether this is one of the given words or marks, in any case.

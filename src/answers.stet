@@ -6,7 +6,7 @@ import ./grid { Grid, is_letter_or_digit, unfilled }
 import ./heading { HeadingLine }
 import ./lexicon { Lexicon, Prefix, no_letters }
 import ./numbering { Label }
-import ./tokens { tokenize }
+import ./tokens { possessive_ending, tokenize }
 
 // Checks the answer that's written after a clue, if there is one.
 pub fn answer_fault(clue: Clue, grid: Grid) -> ClueFault? {
@@ -36,8 +36,7 @@ type Case = any_case | capitals
 
 fn words_of(texts: [Text]) -> List<Word> {
   texts.map(text => {
-    ending = ["'s", "'S", "’s", "’S"].first_where(ending => text.ends_with(ending)) else ""
-    stem = text.trim_suffix(ending)
+    stem = text.trim_suffix(possessive_ending(text))
     Word {
       letters: letters_of(text),
       stem_size: letters_of(stem).size,

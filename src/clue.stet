@@ -1,14 +1,14 @@
 // Reads one line of a list of clues, such as "1,5 Sentry after dark (5,5) = NIGHT GUARD".
 import ./grid { Line }
 import ./layout { Direction }
-import ./lengths { NumberTooLarge, StatedLength }
+import ./lengths { StatedLength }
 import ./links { Links }
 import ./mentions { count_before_lost, says_lost, stated_direction }
 import ./numbering { Label, Numbering }
 import ./parts { Parts, Unreadable, has_letters, parts_ignore_the_answer, parts_of }
 import ./passage { Passage }
 import ./references { Reference, has_references }
-import ./tokens { Token, printed, tokenize, words_and_numbers }
+import ./tokens { NumberTooLarge, Token, printed, tokenize, words_and_numbers }
 
 // What the solver sees of a clue. Each part begins with any space that the setter left before it.
 pub data Printed { numbers: Text, wording: Text, length: Text }

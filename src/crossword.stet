@@ -5,11 +5,11 @@ import ./clue { Clue, Reading, links_among, read_clue }
 import ./layout { Direction }
 import ./grid { Grid, Line, read_grid }
 import ./heading { HeadingLine, read_heading_line }
-import ./lengths { NumberTooLarge }
 import ./links { Links }
 import ./numbering { Numbering }
 import ./parts { Unreadable }
 import ./references { Reference }
+import ./tokens { NumberTooLarge }
 
 pub data UnreadableLine { line: Int, reason: Unreadable }
 

@@ -1,7 +1,7 @@
 // Rewrites some of a line's numbers, and leaves the rest of it as it was written.
 import ./mentions { end_of_mention, end_with_hyphen, lost_mark }
 import ./numbering { Label }
-import ./tokens { Token, tokenize, written }
+import ./tokens { Token, possessive_ending, tokenize, written }
 
 pub type Edit =
   | digits(Int)     // 4D becomes 7D.
@@ -31,13 +31,13 @@ pub fn edited(tokens: [Token], edits: Edits) -> Text {
       }
       :in_full(label) => {
         next = end_with_hyphen(tokens, at)
-        name = full_name(label) + possessive_of(tokens[next - 1])
+        name = full_name(label) + possessive_ending(tokens[next - 1].text)
         text.add(name)
         if runs_into(name, tokens[next..]) { text.push(' ') }
       }
       :lost => {
         next = end_with_hyphen(tokens, at)
-        text.add(lost_mark + possessive_of(tokens[next - 1]))
+        text.add(lost_mark + possessive_ending(tokens[next - 1].text))
       }
       :hide => text.add(`\` + token.text)
       :set_apart => text.add(token.text)
@@ -52,10 +52,6 @@ fn full_name(label: Label) -> Text {
     :across => "{label.number}-Across"
     :down => "{label.number}-Down"
   }
-}
-
-fn possessive_of(token: Token) -> Str {
-  ["'s", "'S", "’s", "’S"].first_where(ending => token.text.ends_with(ending)) else ""
 }
 
 // Whether the name's direction would be lost in a longer word, as in "7-Downand" or "7-Down'd".

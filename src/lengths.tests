@@ -153,3 +153,14 @@ test "one word only makes a length straight after its numbers and a comma" {
   )
   expect length_of(text) is none
 }
+
+test "the count that's compared is the nearest to its noun, unless a comma comes between" {
+  (note, count) = each(
+    ("2 or 3 words", 3),
+    ("two 5-letter words", 2),
+    ("two. words", 2),
+    ("play on words; two words, three words", 2),
+  )
+  expect length_of("(10, {note})")?.word_count == count
+  expect length_of("(10, 2 short, common words)") == StatedLength { words: [10], has_note: true }
+}

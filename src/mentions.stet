@@ -1,9 +1,8 @@
 // Reads the places where a clue names entries.
 import ./layout { Direction }
-import ./lengths { number_in }
 import ./numbering { Label, Numbering }
 import ./references { Reference }
-import ./tokens { Token }
+import ./tokens { Token, number_in }
 
 // An entry as the setter named it, which may leave out the direction. `at` is the position of its
 // number among the tokens that were read.

@@ -1,7 +1,7 @@
 // Rewrites a line, so that it names the same words after a change to the grid.
 import ./edits { Edit, Edits, edited }
 import ./layout { Direction }
-import ./lengths { NumberTooLarge, last_length_in }
+import ./lengths { last_length_in }
 import ./links { Links }
 import ./matching { Kept }
 import ./mentions { Mention, ReferenceReader, may_be_reference, read_head }
@@ -9,7 +9,7 @@ import ./numbering { Label, Numbering }
 import ./parts { Parts }
 import ./passage { Passage, Role }
 import ./references { joined_runs, references_from }
-import ./tokens { Token, tokenize, written }
+import ./tokens { NumberTooLarge, Token, tokenize, written }
 
 pub data Change {
   before: read Numbering,

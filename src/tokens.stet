@@ -87,6 +87,19 @@ pub fn Token.is_one_of(self, choices: [Str]) -> Bool {
 // A word processor may have turned a hyphen into one of its relatives.
 pub fn Token.is_dash(self) -> Bool { @is_one_of(["-", "\u{2010}", "\u{2011}", "–"]) }
 
+// Returns the word's final 's, or nothing if it has none.
+pub fn possessive_ending(word: Str) -> Str {
+  ["'s", "'S", "’s", "’S"].first_where(ending => word.ends_with(ending)) else ""
+}
+
+pub data NumberTooLarge {}
+
+pub fn number_in(token: Token) -> u32 {
+  claim if succeeds { parsed_int(token.text) == Int(result) }
+
+  u32.of(token.text.to_int() else fail NumberTooLarge {}) else fail NumberTooLarge {}
+}
+
 // Makes one token, without its commas, of each number such as 29,001. So a backslash before it
 // hides it all.
 pub fn with_thousands_joined(tokens: [Token]) -> List<Token> {

@@ -3,7 +3,8 @@ import ./grid { Line }
 import ./layout { Direction }
 import ./lengths { StatedLength }
 import ./links { Links }
-import ./mentions { count_before_lost, says_lost, stated_direction }
+import ./lost { count_before_lost, says_lost }
+import ./mentions { stated_direction }
 import ./numbering { Label, Numbering }
 import ./parts { Parts, Unreadable, has_letters, parts_ignore_the_answer, parts_of }
 import ./passage { Passage }

@@ -1,5 +1,6 @@
 // Rewrites some of a line's numbers, and leaves the rest of it as it was written.
-import ./mentions { end_of_mention, end_with_hyphen, lost_mark }
+import ./lost { lost_mark }
+import ./mentions { end_of_mention, end_with_hyphen }
 import ./numbering { Label }
 import ./tokens { Token, possessive_ending, tokenize, written }
 

@@ -1,6 +1,6 @@
 // Reads the Title:, Setter: and Note: lines, which are printed above the grid.
 import ./links { Links }
-import ./mentions { count_before_lost, says_lost }
+import ./lost { count_before_lost, says_lost }
 import ./numbering { Label, Numbering }
 import ./passage { Passage }
 import ./tokens { Token, printed, tokenize, with_thousands_joined, words_and_numbers }

@@ -2,9 +2,10 @@
 import ./edits { Edit, Edits, edited }
 import ./layout { Direction }
 import ./links { Links }
-import ./mentions { Mention, ReferenceReader, may_be_reference }
+import ./mentions { Mention }
 import ./numbering { Label, Numbering }
 import ./passage { Passage, Role }
+import ./prose { ProseReader, may_be_reference }
 import ./references { joined_runs, references_from }
 import ./tokens { NumberTooLarge, Token, tokenize }
 
@@ -88,7 +89,7 @@ fn Attempt.edits(self) -> Edits {
 // This works from the right, since a direction that's written may do for the numbers before it too.
 fn Attempt.edits_to_prose(self) -> Edits {
   tokens = @passage.tokens
-  var edits: Edits = Map(), reader = ReferenceReader(tokens)
+  var edits: Edits = Map(), reader = ProseReader(tokens)
   for at in reverse 0..tokens.size {
     found = reader.read(tokens, at)
     target = @targets.get(at) else {

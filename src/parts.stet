@@ -1,8 +1,8 @@
 // Takes a clue's line apart.
 import ./grid { is_letter_or_digit }
+import ./head { Head, read_head }
 import ./layout { Direction }
 import ./lengths { StatedLength, last_length_in }
-import ./mentions { Head, read_head }
 import ./tokens { Token }
 
 // A line's tokens are its numbers, its wording, its length and its answer, in that order.

@@ -1,8 +1,10 @@
 // Decides how a stretch of a line is searched for the entries that it names.
 import ./layout { Direction }
-import ./mentions { Mention, has_every_number, read_see, references_in }
+import ./mentions { Mention }
 import ./numbering { Numbering }
+import ./prose { read_prose }
 import ./references { Reference, has_references, references_from }
+import ./see_line { has_every_number, read_see }
 import ./tokens { Token }
 
 // A note is a heading's or a length's. Only a clue's wording can be taken for a "See" line.
@@ -21,7 +23,7 @@ pub fn Passage.new(tokens: [Token], role: Role) -> Passage {
 pub fn Passage.mentions(self) -> List<Mention> {
   match @form {
     :see_line(mentions) => mentions
-    :prose => references_in(@tokens)
+    :prose => read_prose(@tokens)
   }
 }
 

@@ -1,11 +1,12 @@
 // Rewrites a line, so that it names the same words after a change to the grid.
 import ./edits { Edit, Edits, edited }
+import ./head { read_head }
 import ./layout { Direction }
 import ./lengths { last_length_in }
 import ./links { Links }
 import ./matching { Kept }
 import ./mending { Goal, digits_in, mended }
-import ./mentions { Mention, read_head }
+import ./mentions { Mention }
 import ./numbering { Label, Numbering }
 import ./parts { Parts }
 import ./passage { Passage, Role }

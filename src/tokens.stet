@@ -84,6 +84,8 @@ pub fn Token.is_one_of(self, choices: [Str]) -> Bool {
   @kind is :word | :mark and choices.any(choice => @text.equals_no_case_ascii(choice))
 }
 
+pub spec fn is_mark(token: Token, mark: Str) -> Bool { token.kind == :mark and token.text == mark }
+
 // A word processor may have turned a hyphen into one of its relatives.
 pub fn Token.is_dash(self) -> Bool { @is_one_of(["-", "\u{2010}", "\u{2011}", "–"]) }
 

@@ -113,7 +113,7 @@ data Named { number: Int, direction: Direction? }
 
 fn named_in(wording: Str) -> List<Named> {
   tokens = tokenize(wording)
-  references = references_in(tokens)
+  references = read_prose(tokens)
   expect references.all(mention => tokens[mention.at].text == "{mention.number}")
   references.map(mention => Named { number: mention.number, direction: mention.direction })
 }

@@ -1,6 +1,6 @@
 // Reads a clue's own numbers.
 import ./layout { Direction }
-import ./mentions { Mention, Suffix, has_another_part, suffix_of }
+import ./mentions { Mention, Suffix, joint_at, suffix_of }
 import ./numbering { Label, Numbering }
 import ./tokens { Token, number_in }
 
@@ -28,7 +28,7 @@ pub fn read_head(tokens: [Token], list: Direction) -> Head? {
   }
 
   var later_parts = List<Mention>()
-  while has_another_part(tokens, at) {
+  while joint_at(tokens, at) is not none {
     var part = Mention { at: at + 1, number: number_in(tokens[at + 1]), direction: none }
     at += 2
 
@@ -53,7 +53,7 @@ pub fn read_head(tokens: [Token], list: Direction) -> Head? {
 // Tells the direction in "1 Down, 5" or "5-Down" from the wording in "1 Down payment".
 fn is_part_of_head(tokens: [Token], suffix: Suffix) -> Bool {
   not tokens[suffix.end - 1].follows_space
-    or has_another_part(tokens, suffix.end)
+    or joint_at(tokens, suffix.end) is not none
     or (tokens.get(suffix.end) is some(next) and next.is_one_of([":"]))
 }
 

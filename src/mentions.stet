@@ -29,22 +29,29 @@ pub fn Mention.resolve(self, list: Direction, numbering: Numbering) -> Label {
 
 // In "1/2 and 3 down", the list's direction is the 2's own, as in "1/2 down", but not the 1's.
 pub fn Mention.has_own_direction(self, tokens: [Token]) -> Bool {
-  @direction is not none and not is_joint(tokens, @at + 1)
+  @direction is not none and joint_at(tokens, @at + 1) != :tight
 }
 
 pub fn Mention.is_joined_to(self, next: Mention, tokens: [Token]) -> Bool {
-  is_joint(tokens, next.at - 1) and end_with_hyphen(tokens, @at) == next.at - 1
+  joint_at(tokens, next.at - 1) == :tight and end_with_hyphen(tokens, @at) == next.at - 1
 }
 
-// Whether there's a / or a comma here that leads into a number, with no space on either side.
-fn is_joint(tokens: [Token], at: Int) -> Bool {
-  tokens.get(at + 1) is some(Token { kind: :number, follows_space: false, .. })
-    and tokens[at].is_one_of([",", "/"])
-    and not tokens[at].follows_space
-}
+// How firmly a mark ties one number to the next. Each does all that a weaker one does.
+pub type Joint =
+  // "1, 2" or "1 & 2" only links a clue's own numbers, since wording may say "In 1966, 7 down".
+  | loose
+  // "1&2" or "1 /2" is enough to make the 1 a reference, if the 2 has a direction.
+  | close
+  // Only "1/2" or "1,2", with no spaces, can name a linked answer.
+  | tight
 
-pub fn has_another_part(tokens: [Token], at: Int) -> Bool {
-  tokens.get(at + 1)?.kind == :number and tokens[at].is_one_of([",", "/", "&"])
+// Returns none unless there's a comma, a / or an & here, and a number after it.
+pub fn joint_at(tokens: [Token], at: Int) -> Joint? {
+  next = try tokens.get(at + 1)
+  mark = tokens[at]
+  if next.kind != :number or not mark.is_one_of([",", "/", "&"]) { return none }
+  if next.follows_space { return :loose }
+  if mark.follows_space or mark.is_one_of(["&"]) { :close } else { :tight }
 }
 
 // The direction that's stated for the number at this position, as in "5 down", "5-Down", "5dn" or
@@ -92,43 +99,6 @@ pub spec fn Mention.is_at(self, tokens: [Token], at: Int) -> Bool {
     and (stated_direction(tokens, at) is none or stated_direction(tokens, at) == @direction)
 }
 
-// Whether this is the first number of something like "2-1", "2.5", "10:30", "3a.m.", "1,000" or
-// "50%".
-pub fn starts_a_quantity(wording: [Token], at: Int) -> Bool {
-  if has_abbreviation(wording, at) { return true }
-  mark = wording.get(at + 1) else return false
-  if mark.follows_space { return false }
-  if mark.is_one_of(["%"]) { return true }
-  rest = wording.get(at + 2) else return false
-  if rest.kind != :number or rest.follows_space { return false }
-  is_thousands = mark.is_one_of([","]) and rest.text.size == 3 and rest.text.starts_with("0")
-  is_thousands or is_hyphen(mark) or mark.is_one_of([".", ":"])
-}
-
-// Whether the letter after this number only looks like a direction, as in "3a.m." or "79A.D.".
-fn has_abbreviation(wording: [Token], at: Int) -> Bool {
-  letter = wording.get(at + 1) else return false
-  not letter.follows_space
-    and letter.is_one_of(["a", "d"])
-    and mark_before_letter(wording, at + 1) is some(mark)
-    and mark.is_one_of(["."])
-}
-
-// Whether this is the number of something like "3-D", "18-wheelers", "747's" or "3a.m.".
-pub fn starts_a_word(wording: [Token], at: Int) -> Bool {
-  if has_abbreviation(wording, at) { return true }
-  mark = mark_before_letter(wording, at) else return false
-  (mark.is_dash() or mark.is_one_of(["'", "’"]))
-    and suffix_of(wording, at) is none
-    and not has_hanging_hyphen(wording, at)
-}
-
-// Returns the token that joins this one to a word, with no space on either side.
-fn mark_before_letter(tokens: [Token], at: Int) -> read Token? {
-  [_, mark, word, ..] = tokens[at..] else return none
-  if mark.follows_space or word.follows_space or word.kind != :word { none } else { mark }
-}
-
 pub fn is_hyphen(token: Token) -> Bool { not token.follows_space and token.is_dash() }
 
 // Returns the position that follows this number, and its direction if it has one.
@@ -141,7 +111,7 @@ pub fn end_with_hyphen(tokens: [Token], at: Int) -> Int {
 
 // Whether this number's hyphen stands for a direction, as in "1- and 5-Down". In "see 5-letter
 // words" or "see 5--a pet", it belongs to the wording.
-fn has_hanging_hyphen(tokens: [Token], at: Int) -> Bool {
+pub fn has_hanging_hyphen(tokens: [Token], at: Int) -> Bool {
   if not (tokens.get(at + 1) is some(mark) and is_hyphen(mark)) { return false }
   next = tokens.get(at + 2) else return true
   match next.kind {

@@ -1,9 +1,7 @@
 // Finds the entries that a real clue's wording or a note refers to.
+import ./compounds { compound_at }
 import ./layout { Direction }
-import ./mentions {
-  Mention, end_of_mention, has_another_part, is_hyphen, starts_a_quantity, starts_a_word,
-  stated_direction, suffix_of,
-}
+import ./mentions { Mention, end_of_mention, is_hyphen, joint_at, stated_direction, suffix_of }
 import ./tokens { Token, number_in }
 
 // Finds "5 down", "5d", "see 5", and each entry of "1,5 down", "1 and 5 down", "see 1, 5" or
@@ -60,7 +58,8 @@ pub fn ProseReader.read(edit self, wording: [Token], at: Int) -> Mention? {
     Mention { at, number: number_in(token), direction: suffix.direction }
   } else if @carried is not none and @is_list {
     Mention { at, number: number_in(token), direction: @carried }
-  } else if (@carried is not none and is_linked_to_next(wording, at)) or @after_see.has(at) {
+  } else if (@carried is not none and joint_at(wording, at + 1) is some(:close | :tight))
+      or @after_see.has(at) {
     Mention { at, number: number_in(token), direction: none }
   } else {
     @carried = none
@@ -81,7 +80,7 @@ pub fn may_be_reference(wording: [Token], at: Int) -> Bool {
 
   token = wording[at]
   if token.kind != :number or token.text.starts_with("0") { return false }
-  if starts_a_quantity(wording, at) { return false }
+  if compound_at(wording, at) is some(:quantity | :abbreviation) { return false }
   if at == 0 or token.follows_space { return true }
   before = wording[at - 1]
   if before.kind == :word or before.is_one_of(["£", "$", "€", "¥"]) { return false }
@@ -103,10 +102,6 @@ fn is_2d_or_3d(wording: [Token], at: Int) -> Bool {
   wording[at].text is "2" | "3" and wording[at + 1].text == "D"
 }
 
-fn is_linked_to_next(wording: [Token], at: Int) -> Bool {
-  has_another_part(wording, at + 1) and not wording[at + 2].follows_space
-}
-
 // Returns the positions of the numbers in "see 5" or "see 1, 5 and 7". They have to end their
 // phrase, unlike those in "See 5 or 6 ships" or "see 3-D films".
 fn numbers_after_see(wording: [Token]) -> Set<Int> {
@@ -114,7 +109,8 @@ fn numbers_after_see(wording: [Token]) -> Set<Int> {
   for start, token in wording {
     if not token.is_one_of(["see"]) { continue }
     var pending = List<Int>(), at = start + 1
-    while wording.get(at)?.kind == :number and not starts_a_word(wording, at) {
+    while wording.get(at)?.kind == :number {
+      if compound_at(wording, at) is some(:word | :abbreviation) { break }
       pending.push(at)
       at = end_of_mention(wording, at)
       if wording.get(at)?.kind is none | some(:mark) { found.extend(replace(edit pending, [])) }

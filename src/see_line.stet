@@ -1,5 +1,6 @@
 // Reads wording that only sends the solver to another clue.
-import ./mentions { Mention, end_of_mention, starts_a_quantity, suffix_of }
+import ./compounds { compound_at }
+import ./mentions { Mention, end_of_mention, suffix_of }
 import ./tokens { Token, number_in }
 
 pub spec fn has_every_number(mentions: [Mention], wording: [Token]) -> Bool {
@@ -25,7 +26,7 @@ pub fn read_see(wording: [Token]) -> List<Mention> {
     }
 
     token = wording[end]
-    if token.kind == :number and not starts_a_quantity(wording, end) {
+    if token.kind == :number and compound_at(wording, end) is not some(:quantity | :abbreviation) {
       numbers_at.push(end)
       end = end_of_mention(wording, end)
     } else if token.is_one_of(["and", "or"]) {

@@ -1,7 +1,7 @@
 // Compares which clues are withheld with a plain model, on wording that comes close to the answers.
 import ./corrections { corrections_page }
 import ./crossword { read_crossword }
-import ./helpers { pick }
+import ./helpers { pick, puzzle_file }
 import ./pages { blank_page }
 import ./proofread { proofread }
 
@@ -95,9 +95,7 @@ fn answer_to_lowest(slots: [Slot]) -> Text? {
 // that it's printed otherwise. The puzzle's other faults don't matter.
 fn Fill.expect_verdict(self, across: [Text], down: [Text], given_away: Text?) {
   rows = [Slot.one_across, :five_across, :six_across].map(slot => @answer([slot]))
-  crossword = read_crossword(
-    "Grid:\n{rows.join("\n")}\nAcross:\n{across.join("\n")}\nDown:\n{down.join("\n")}"
-  )
+  crossword = read_crossword(puzzle_file(rows.join("\n"), across, down))
   page = corrections_page(proofread(crossword))
   reported = page.lines().filter_map(line => line.cut_text("the clue spells out ").1)
   blank = blank_page(crossword)

@@ -3,7 +3,7 @@
 import random
 import ./crossword { Crossword, read_crossword }
 import ./grid { Grid }
-import ./helpers { grid_of }
+import ./helpers { grid_of, puzzle_file }
 import ./layout { Direction }
 import ./numbering { Label }
 import ./regrid { read_new_grid, read_old_puzzle, regrid }
@@ -104,8 +104,8 @@ fn drawn_sample(place: Place, edit rng: random.Rng) -> Sample {
   list = if place == :note { Direction.across } else { Direction.all[rng.below(2)] }
   var heading = ""
   if place == :note { heading = line } else { lists[list].push(line) }
-  clues = "Across:\n{lists[:across].join("\n")}\nDown:\n{lists[:down].join("\n")}"
-  Sample { file: "{heading}\nGrid:\n{rows}\n{clues}", named: meaning(parts, answers, list, grid) }
+  file = puzzle_file(rows, lists[:across], lists[:down], [heading])
+  Sample { file, named: meaning(parts, answers, list, grid) }
 }
 
 test "joined numbers name the one real clue that fits them, before and after regridding" (

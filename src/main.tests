@@ -1,5 +1,6 @@
 // These tests run the real main on a simulated machine.
 import server/scenarios { CommandResult, check_concurrent, read_file, run_command, write_file }
+import ./helpers { cat_rows, night_rows, puzzle_file }
 
 const blocked: Str = embed "../examples/blocked.txt"
 
@@ -250,12 +251,6 @@ test "a note's leak and a missing entry stop the puzzle, and the leak isn't save
   })
 }
 
-// The grid of blocked.txt with other clues, which start on line 8.
-fn blocked_with(across: [Str], down: [Str]) -> Text {
-  grid = "NIGHT\nO#U#R\nTRADE\nE#R#A\nSIDED"
-  "Grid:\n{grid}\nAcross:\n{across.join("\n")}\nDown:\n{down.join("\n")}\n"
-}
-
 fn expect_corrections(file: Str, page: Str) {
   with_tool(() => {
     expect run_command("check -", input: file) == CommandResult { exit_code: 1, stdout: "{page}\n" }
@@ -263,7 +258,8 @@ fn expect_corrections(file: Str, page: Str) {
 }
 
 test "an answer in capitals is reported, though the clue doesn't name its entry" with scenarios {
-  file = blocked_with(
+  file = puzzle_file(
+    night_rows,
     ["1,2 Sentry after dark (5,5)", "4 Allied (5)", "5 Buy and sell: TRADE (5)"],
     ["1 Jottings on TRADE and TREAD (5)", "2 See 1 across", "3 Step of a NIGHTGUARD (5)"],
   )
@@ -278,7 +274,8 @@ test "an answer in capitals is reported, though the clue doesn't name its entry"
 }
 
 test "half of a linked answer is reported, unless another rule withholds the clue" with scenarios {
-  file = blocked_with(
+  file = puzzle_file(
+    night_rows,
     ["1,2 Guard after dark (5,5)", "4 Trade in NOTES (5)", "5 Allied (5)"],
     ["1 Jottings (5)", "2 See 1 across", "3 Step (5)"],
   )
@@ -292,7 +289,8 @@ test "half of a linked answer is reported, unless another rule withholds the clu
 }
 
 test "the blank puzzle withholds just the clues that give an answer away" with scenarios {
-  file = blocked_with(
+  file = puzzle_file(
+    night_rows,
     ["1,2 Night sentry (5,5)", "4 Business at night for the BBC (5)", "5 Buy and sell: TRADE (5)"],
     ["1 Jottings of a KNIGHT (5)", "2 See 1 across", `3 Step taken by a \GUARD (5)`],
   )
@@ -318,7 +316,8 @@ test "the blank puzzle withholds just the clues that give an answer away" with s
 }
 
 test "an answer that's linked in the wording is reported as the clue's own" with scenarios {
-  file = blocked_with(
+  file = puzzle_file(
+    night_rows,
     ["1 With 2-Down, nightguard", "4 Buy and sell", "5 Allied"],
     ["1 Jottings", "2 See 1-Across", "3 Step"],
   )
@@ -331,7 +330,8 @@ test "an answer that's linked in the wording is reported as the clue's own" with
 }
 
 test "a wrong count of words is reported, if the answer is written with breaks" with scenarios {
-  file = blocked_with(
+  file = puzzle_file(
+    night_rows,
     [
       "1,2 Sentry after dark (10, three words) = NIGHT GUARD",
       "4,1 down Business jottings (10, 3 wds.) = TRADE-NOTES",
@@ -349,7 +349,8 @@ test "a wrong count of words is reported, if the answer is written with breaks" 
 }
 
 test "See clue 9 doesn't pass for a real clue without a backslash" with scenarios {
-  file = blocked_with(
+  file = puzzle_file(
+    night_rows,
     ["1 Dark time", "4 See clue 9", `5 \See clue 9`],
     ["1 Jottings", "2 Sentry", "3 Step"],
   )
@@ -384,27 +385,17 @@ test "a puzzle passes with See clue lines, and with hyphens counted either way" 
 }
 
 test "every command reports [lost], and the pages print it" with scenarios {
-  file = """
-    Note: Begin with [lost].
-
-    Grid:
-    N I G H T
-    O # U # R
-    T R A D E
-    E # R # A
-    S I D E D
-
-    Across:
-    1 Dark time (5)
-    4 Swap [lost] for [lost] (5)
-    5 Allied oneself with a \\[lost] cause (5)
-
-    Down:
-    1 Jottings (5)
-    2 Sentry who got lost (5)
-    3 Part of a tyre (5)
-
-    """
+  file = puzzle_file(
+    night_rows,
+    [
+      "1 Dark time (5)",
+      "4 Swap [lost] for [lost] (5)",
+      "5 Allied oneself with a \\[lost] cause (5)",
+    ],
+    ["1 Jottings (5)", "2 Sentry who got lost (5)", "3 Part of a tyre (5)"],
+    heading: ["Note: Begin with [lost]."],
+    is_spaced: true,
+  )
 
   expected = """
     line 1: the note refers to an entry that was lost
@@ -520,52 +511,32 @@ test "regrid moves turned entries to the other list" with scenarios {
 }
 
 test "regrid marks lost references, and adds lines for unclued entries" with scenarios {
-  file = """
-    Note: Begin with 1 down.
+  file = puzzle_file(
+    night_rows,
+    [
+      "1,2 Sentry after dark (5,5)",
+      "4 Business done outside 1 across's hours (5)",
+      "5 Allied oneself with 9 down (5)",
+    ],
+    ["1 Jottings (5)", "2 See 1 across", "3 Part of a tyre (5)"],
+    heading: ["Note: Begin with 1 down."],
+    is_spaced: true,
+  )
 
-    Grid:
-    N I G H T
-    O # U # R
-    T R A D E
-    E # R # A
-    S I D E D
+  rows = "M I G H T\nO # U # R\nT R A D E\nE # R # A\nS I D E D"
+  expected = puzzle_file(
+    rows,
+    [
+      "1 (5) = MIGHT",
+      "4 Business done outside [lost]'s hours (5)",
+      "5 Allied oneself with [lost] (5)",
+    ],
+    ["1 (5) = MOTES", "2 (5) = GUARD", "3 Part of a tyre (5)"],
+    heading: ["Note: Begin with [lost]."],
+    is_spaced: true,
+  )
 
-    Across:
-    1,2 Sentry after dark (5,5)
-    4 Business done outside 1 across's hours (5)
-    5 Allied oneself with 9 down (5)
-
-    Down:
-    1 Jottings (5)
-    2 See 1 across
-    3 Part of a tyre (5)
-
-    """
-
-  expected = """
-    Note: Begin with [lost].
-
-    Grid:
-    M I G H T
-    O # U # R
-    T R A D E
-    E # R # A
-    S I D E D
-
-    Across:
-    1 (5) = MIGHT
-    4 Business done outside [lost]'s hours (5)
-    5 Allied oneself with [lost] (5)
-
-    Down:
-    1 (5) = MOTES
-    2 (5) = GUARD
-    3 Part of a tyre (5)
-
-    """
-
-  rows = "M I G H T\nO # U # R\nT R A D E\nE # R # A\nS I D E D\n"
-  expect_regrid(file, rows, 1, expected, [
+  expect_regrid(file, "{rows}\n", 1, expected, [
     "line 11: dropped the clue for 1 across",
     "line 16: dropped the clue for 1 down",
     "line 17: dropped the clue for 2 down",
@@ -624,51 +595,32 @@ test "regrid writes a reference in full if its digits would be misread" with sce
 }
 
 test "regrid replaces a hanging hyphen along with its reference" with scenarios {
-  file = """
-    Note: 1-, 4- and 5-Across are a set
+  file = puzzle_file(
+    night_rows,
+    ["1 Dark hours (5)", "4 Buy and sell (5)", "5 Allied oneself (5)"],
+    [
+      "1 Jottings that cross 1- and 4-Across (5)",
+      "2 Sentry between 1- and 3-Down (5)",
+      "3 Part of a tyre (5)",
+    ],
+    heading: ["Note: 1-, 4- and 5-Across are a set"],
+    is_spaced: true,
+  )
 
-    Grid:
-    NIGHT
-    O#U#R
-    TRADE
-    E#R#A
-    SIDED
+  rows = night_rows.replace("TRADE", "TRACE")
+  expected = puzzle_file(
+    rows,
+    ["1 Dark hours (5)", "4 (5) = TRACE", "5 Allied oneself (5)"],
+    [
+      "1 Jottings that cross 1-Across and [lost] (5)",
+      "2 Sentry between 1- and 3-Down (5)",
+      "3 Part of a tyre (5)",
+    ],
+    heading: ["Note: 1-Across, [lost] and 5-Across are a set"],
+    is_spaced: true,
+  )
 
-    Across:
-    1 Dark hours (5)
-    4 Buy and sell (5)
-    5 Allied oneself (5)
-
-    Down:
-    1 Jottings that cross 1- and 4-Across (5)
-    2 Sentry between 1- and 3-Down (5)
-    3 Part of a tyre (5)
-
-    """
-
-  expected = """
-    Note: 1-Across, [lost] and 5-Across are a set
-
-    Grid:
-    NIGHT
-    O#U#R
-    TRACE
-    E#R#A
-    SIDED
-
-    Across:
-    1 Dark hours (5)
-    4 (5) = TRACE
-    5 Allied oneself (5)
-
-    Down:
-    1 Jottings that cross 1-Across and [lost] (5)
-    2 Sentry between 1- and 3-Down (5)
-    3 Part of a tyre (5)
-
-    """
-
-  expect_regrid(file, "NIGHT\nO#U#R\nTRACE\nE#R#A\nSIDED\n", 1, expected, [
+  expect_regrid(file, "{rows}\n", 1, expected, [
     "line 12: dropped the clue for 4 across",
     "not ready to publish: 3 corrections to make",
   ])
@@ -922,11 +874,6 @@ test "nor is a draft that has most of today's letters, but few of its words" wit
   })
 }
 
-// A small puzzle, laid out as regrid prints it. Its across clues start on line 7.
-fn cat_with(across: [Str], down: [Str], rows: Str = "CAT\nO#O\nWET") -> Text {
-  "Grid:\n{rows}\n\nAcross:\n{across.join("\n")}\n\nDown:\n{down.join("\n")}\n"
-}
-
 fn expect_pass(file: Str) {
   with_tool(() => {
     expect run_command("check -", input: file) == CommandResult { stdout: "No corrections.\n" }
@@ -934,28 +881,39 @@ fn expect_pass(file: Str) {
 }
 
 test "regrid follows a reference to a linked answer in the other list" with scenarios {
-  file = "Note: 1/2-Down is young\n\n" + cat_with(
+  file = puzzle_file(
+    cat_rows,
     ["1 Pet smaller than 1,2 down (3)", "3 Like a newborn 1/2-Down (3)"],
     ["1/2 Calf (3,3)", "2 See 1"],
+    heading: ["Note: 1/2-Down is young"],
+    is_spaced: true,
   )
   rows = "CAT\n###\nC#T\nO#O\nWET"
-  expected = "Note: 2/3-Down is young\n\n" + cat_with(
+  expected = puzzle_file(
+    rows,
     ["1 Pet smaller than 2,3 down (3)", "4 Like a newborn 2/3-Down (3)"],
     ["2/3 Calf (3,3)", "3 See 2"],
-    rows,
+    heading: ["Note: 2/3-Down is young"],
+    is_spaced: true,
   )
   expect_regrid(file, rows, 0, expected, [])
 }
 
 test "a linked answer may share a number with the clue that refers to it" with scenarios {
   expect_pass(
-    cat_with(["1/2 Kitten (3,3)", "3 Damp (3)"], ["1 Milker for 1/2-Down (3)", "2 See 1/2"])
+    puzzle_file(
+      cat_rows,
+      ["1/2 Kitten (3,3)", "3 Damp (3)"],
+      ["1 Milker for 1/2-Down (3)", "2 See 1/2"],
+      is_spaced: true,
+    )
   )
 }
 
 // The grid of blocked.txt, with this length for its linked answer and that one for 4 across.
 fn blocked_with_lengths(linked: Str, single: Str = "(5)") -> Text {
-  blocked_with(
+  puzzle_file(
+    night_rows,
     ["1,2 Sentry after dark {linked}", "4 Buy {single}", "5 Allied (5)"],
     ["1 Jottings (5)", "2 See 1 across", "3 Step (5)"],
   )
@@ -981,13 +939,19 @@ test "a length may say that its answer is one word" with scenarios {
 fn expect_3_is_left_alone(wording: Str) {
   rows = "COW\nA#E\nTOT"
   expect_regrid(
-    cat_with(["1 Pet that hates to be 3a. (3)", "3 Damp (3)"], ["1 Milker (3)", "2 {wording} (3)"]),
+    puzzle_file(
+      cat_rows,
+      ["1 Pet that hates to be 3a. (3)", "3 Damp (3)"],
+      ["1 Milker (3)", "2 {wording} (3)"],
+      is_spaced: true,
+    ),
     rows,
     0,
-    cat_with(
+    puzzle_file(
+      rows,
       ["1 Milker (3)", "3 {wording} (3)"],
       ["1 Pet that hates to be 2-Down. (3)", "2 Damp (3)"],
-      rows,
+      is_spaced: true,
     ),
     ["line 12: check 3 by eye"],
   )
@@ -998,9 +962,11 @@ test "regrid leaves \"see 3-D films\" to be checked by eye" with scenarios {
 }
 
 test "a number that's joined to a word isn't a missing entry" with scenarios {
-  file = cat_with(
+  file = puzzle_file(
+    cat_rows,
     ["1 Pet (3)", "3 Damp, see 9-Down (3)"],
     ["1 Milker amazed to see 747's (3)", "2 Child keen to see 18-wheelers (3)"],
+    is_spaced: true,
   )
   expect_corrections(
     file,
@@ -1014,7 +980,14 @@ test "regrid leaves a time of day to be checked by eye" with scenarios {
 
 test "a time of day isn't a missing entry" with scenarios {
   time = each("6a.m.", "6A.M.")
-  expect_pass(cat_with(["1 Pet up at {time} (3)", "3 Damp (3)"], ["1 Milker (3)", "2 Child (3)"]))
+  expect_pass(
+    puzzle_file(
+      cat_rows,
+      ["1 Pet up at {time} (3)", "3 Damp (3)"],
+      ["1 Milker (3)", "2 Child (3)"],
+      is_spaced: true,
+    )
+  )
 }
 
 test "a title's serial number is printed, in today's puzzle and the previous one" with scenarios {
@@ -1042,7 +1015,11 @@ test "the solution prints a note that the blank puzzle would withhold" with scen
 }
 
 test "the grid's corrections come first, then each line's, then missing clues" with scenarios {
-  file = "Grid:\nCAT#S\nO#?##\nWET##\nAcross:\n3 Damp [3]\n1 Pet, like 1-Across (3)\nDown:\nMilker (3)\n2 Child (3)\n"
+  file = puzzle_file(
+    "CAT#S\nO#?##\nWET##",
+    ["3 Damp [3]", "1 Pet, like 1-Across (3)"],
+    ["Milker (3)", "2 Child (3)"],
+  )
   expected = """
     grid: row 1, column 5 isn't part of any entry
     grid: row 2, column 3 has no letter
@@ -1057,7 +1034,8 @@ test "the grid's corrections come first, then each line's, then missing clues" w
 }
 
 test "a count is kept out of the length, and one word is compared with the answer" with scenarios {
-  file = blocked_with(
+  file = puzzle_file(
+    night_rows,
     [
       "1,2 Sentry after dark (8,2 in two words)",
       "4,1 down Business jottings (10, 2 short, common words) = TRADE NOTES",
@@ -1074,9 +1052,12 @@ test "a count is kept out of the length, and one word is compared with the answe
 }
 
 test "the blank puzzle withholds a note, a length's note and a possessive" with scenarios {
-  file = "Title: Cat Nap No. \\1\nNote: 3 across is wet\n\n" + cat_with(
+  file = puzzle_file(
+    cat_rows,
     ["1 Pet (3, one word: CAT)", `3 Dry \= not this (3) = WET`],
     ["1 Cow's other name (3)", "2 Child (3)* "],
+    heading: ["Title: Cat Nap No. \\1", "Note: 3 across is wet"],
+    is_spaced: true,
   )
   expected = """
     Cat Nap No. 1
@@ -1113,7 +1094,8 @@ test "the blank puzzle withholds a note, a length's note and a possessive" with 
 }
 
 test "a line may begin 4a.Buy, and the 1 of \"1/2 and 3 down\" may be across" with scenarios {
-  file = blocked_with(
+  file = puzzle_file(
+    night_rows,
     ["1,2 Sentry after dark (5,5)", "4a.Buy (5)", "5 Allied (5)"],
     ["1 Jottings on 1/2 and 3 down (5)", "2 See 1 across", "3 Step (5)"],
   )
@@ -1121,15 +1103,17 @@ test "a line may begin 4a.Buy, and the 1 of \"1/2 and 3 down\" may be across" wi
 }
 
 test "regrid marks a lost reference in a length, and hides a number beside one" with scenarios {
-  file = blocked_with(
+  file = puzzle_file(
+    night_rows,
     ["1 Dark time (5)", "4 Buy (5)", "5 Allied, as we see 3 4-Across deals (5)"],
     ["1 Jottings (5, one word, like 4-Across)", "2 Sentry (5)", "3 Step (5)"],
   )
-  rows = "NIGHT\nO#U#R\nTRACE\nE#R#A\nSIDED"
-  expected = cat_with(
+  rows = night_rows.replace("TRADE", "TRACE")
+  expected = puzzle_file(
+    rows,
     ["1 Dark time (5)", "4 (5) = TRACE", `5 Allied, as we see \3 [lost] deals (5)`],
     ["1 Jottings (5, one word, like [lost])", "2 Sentry (5)", "3 Step (5)"],
-    rows,
+    is_spaced: true,
   )
   expect_regrid(file, rows, 1, expected, [
     "line 9: dropped the clue for 4 across",
@@ -1138,9 +1122,21 @@ test "regrid marks a lost reference in a length, and hides a number beside one" 
 }
 
 test "regrid keeps a note's joined numbers from naming a linked answer by chance" with scenarios {
-  down = ["1/2 Calf (3,3)", "2 See 1"]
-  file = "Note: Start with 3/2-Down\n\n" + cat_with(["3 Pet (3)"], down, "C#T\nO#O\nW#T\n###\nCAT")
+  down: List<Text> = ["1/2 Calf (3,3)", "2 See 1"]
+  file = puzzle_file(
+    "C#T\nO#O\nW#T\n###\nCAT",
+    ["3 Pet (3)"],
+    down,
+    heading: ["Note: Start with 3/2-Down"],
+    is_spaced: true,
+  )
   rows = "CAT\nO#O\nW#T"
-  expected = "Note: Start with 1-Across/2-Down\n\n" + cat_with(["1 Pet (3)"], down, rows)
+  expected = puzzle_file(
+    rows,
+    ["1 Pet (3)"],
+    down,
+    heading: ["Note: Start with 1-Across/2-Down"],
+    is_spaced: true,
+  )
   expect_regrid(file, rows, 0, expected, [])
 }

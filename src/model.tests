@@ -1,7 +1,7 @@
 // Compares the whole path from a file to its pages with a plain model, on generated crosswords.
 import ./corrections { corrections_page }
 import ./crossword { read_crossword }
-import ./helpers { pick }
+import ./helpers { pick, puzzle_file }
 import ./pages { blank_page, solution_page }
 import ./proofread { proofread }
 
@@ -393,7 +393,7 @@ test "a damaged file is proofread or refused" (edits: List<(u16, u8?)>) {
 
 test "any clue at all is proofread" (choices: List<u8>) {
   line = choices.map(n => fragments[Int(n) % fragments.size]).join("")
-  crossword = read_crossword("Grid:\nQZ\nXJ\nAcross:\n1 {line} = QZ\nDown:\n1{line}")
+  crossword = read_crossword(puzzle_file("QZ\nXJ", ["1 {line} = QZ"], ["1{line}"]))
   expect not proofread(crossword).is_empty()
   expect not blank_page(crossword).contains("QZ")
 }
@@ -410,7 +410,7 @@ test "whatever comes before an answer, the blank puzzle doesn't depend on it" (
   line = choices.map(n => fragments[Int(n) % fragments.size]).join("").replace("\n", " ")
   blanks = ["QZ", "XJ"].map(word => {
     answer = answer_forms[Int(form) % answer_forms.size].replace("@", word)
-    blank_page(read_crossword("Grid:\n{word}\nAcross:\n1 A {line}.{answer}\nDown:"))
+    blank_page(read_crossword(puzzle_file(word, ["1 A {line}.{answer}"])))
   })
 
   expect blanks[0] == blanks[1]

@@ -1,3 +1,4 @@
+import ./helpers { puzzle_file }
 import ./regrid { read_new_grid, read_old_puzzle, regrid }
 
 fn notices_for(file: Str, rows: Str) -> List<Text> {
@@ -6,7 +7,7 @@ fn notices_for(file: Str, rows: Str) -> List<Text> {
 
 // 1 stays, 2 turns, 3 is lost and 4 becomes 3. The heading is line 1, and the clue is line 5.
 fn notices_to(heading: Str, clue: Str) -> List<Text> {
-  notices_for("{heading}\nGrid:\nAT#GO#UP#IF\nAcross:\n{clue}\nDown:", "AT#G#IF\n###O###")
+  notices_for(puzzle_file("AT#GO#UP#IF", [clue], heading: [heading]), "AT#G#IF\n###O###")
 }
 
 test "an unread number is reported once, if its entry was lost, renumbered or turned" {

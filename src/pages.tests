@@ -1,9 +1,9 @@
 import ./crossword { read_crossword }
-import ./helpers { pick }
+import ./helpers { pick, puzzle_file }
 import ./previous { read_previous }
 
 fn blank_of(grid: Str, across: Str) -> Text {
-  blank_page(read_crossword("Grid:\n{grid}\nAcross:\n{across}\nDown:"))
+  blank_page(read_crossword(puzzle_file(grid, [across])))
 }
 
 test "however an answer is written, it isn't in the blank puzzle" {
@@ -33,7 +33,7 @@ test "a clue that spells out its answer keeps its number and its length" {
 test "an answer with 's after it, or with a digit in it, isn't in the blank puzzle" {
   expect first_clue_in(blank_of("CAT", "1 Cat's a pet (3)")) == "1 [withheld] (3)"
   expect first_clue_in(blank_of("R2D2", "1 Droid (4, hyphenated R2-D2)")) == "1 [withheld]"
-  expect blank_page(read_crossword("Note: The theme is R2D2\nGrid:\nR2D2\nAcross:\nDown:"))
+  expect blank_page(read_crossword(puzzle_file("R2D2", heading: ["Note: The theme is R2D2"])))
     .starts_with("[withheld]\n")
 }
 
@@ -136,7 +136,7 @@ test "a line that spells an answer out is withheld, wherever it is and whatever 
   written = squares.join(pick(["", "-", " ", "."], separator))
   for (heading, clue) in places {
     for form in ["@", "@'s", "@’S", "'@'", "@'s?", "(@)"] {
-      file = "{heading}\nGrid:\n{squares.join("")}|XJ\nAcross:\n{clue}\nDown:"
+      file = puzzle_file("{squares.join("")}|XJ", [clue], heading: [heading])
       blank = blank_page(read_crossword(file.replace("@", form.replace("@", written))))
       expect not blank.contains("Q")
     }
@@ -144,8 +144,8 @@ test "a line that spells an answer out is withheld, wherever it is and whatever 
 }
 
 fn caption_for(heading: Str) -> Text {
-  today = read_crossword("Grid:\nCAT\nAcross:\nDown:")
-  caption(read_previous("{heading}\nGrid:\nDOG\nAcross:\nDown:", today))
+  today = read_crossword(puzzle_file("CAT"))
+  caption(read_previous(puzzle_file("DOG", heading: [heading]), today))
 }
 
 test "the caption has the first title that isn't empty, as the solution prints it" {

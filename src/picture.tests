@@ -1,6 +1,7 @@
 // Reads every character of the printed grids back, and compares them with the setter's file.
 import random
 import ./crossword { read_crossword }
+import ./helpers { puzzle_file }
 import ./pages { blank_page, solution_page }
 import ./previous { read_previous }
 
@@ -30,7 +31,7 @@ fn Cell.written(self) -> Text {
 
 fn Plan.file(self) -> Text {
   lines = @rows.map(row => row.map(cell => cell.written()).join(""))
-  "Grid:\n{lines.join("\n")}\nAcross:\nDown:"
+  puzzle_file(lines.join("\n"))
 }
 
 fn Plan.is_white(self, row: Int, column: Int) -> Bool {
@@ -159,7 +160,7 @@ test "the previous solution has its own numbers, bars, black squares and letters
     }
   }
 
-  today = read_crossword("Grid:\nΨΩ\nAcross:\n1 Last letters\nDown:")
+  today = read_crossword(puzzle_file("ΨΩ", ["1 Last letters"]))
   page = blank_page(today, read_previous(plan.file(), today))
   expect_picture(page.trim_prefix("{blank_page(today)}\nPrevious solution\n\n"), plan, true)
 }

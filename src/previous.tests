@@ -1,14 +1,12 @@
-const night = "NIGHT\nO#U#R\nTRADE\nE#R#A\nSIDED"
-
-fn file_of(rows: Str) -> Text { "Grid:\n{rows}\nAcross:\nDown:" }
+import ./helpers { night_rows, puzzle_file }
 
 fn under(today: Str, last: Str, heading: Str = "") -> Previous {
-  read_previous("{heading}\n{file_of(last)}", read_crossword(file_of(today)))
+  read_previous(puzzle_file(last, heading: [heading]), read_crossword(puzzle_file(today)))
 }
 
 test "today's grid is refused, and so is a draft of it" {
   last = each(
-    night,
+    night_rows,
     "n i g h t\no # u # r\nt r a d e\ne # r # a\ns i d e d",
     "N|_IG_HT_\nO#U#R\nT|RADE\nE#R#A\nS|IDED",  // Bars change every entry.
     "MIGHT\nO#U#R\nTRADE\nE#R#A\nSIDED",
@@ -16,11 +14,11 @@ test "today's grid is refused, and so is a draft of it" {
     "NOTES\nI#R#I\nGUARD\nH#D#E\nTREAD",
     "#####\nNIGHT\nO#U#R\nTRACE\nE#R#A\nSIDED",
   )
-  expect under(night, last) fails PreviousError.reveals_solution
+  expect under(night_rows, last) fails PreviousError.reveals_solution
 }
 
 test "so is the finished grid, while today's has gaps" {
-  expect under("?IGH?\nO#U#R\nTR?DE\nE#R#A\nSIDE?", night) fails PreviousError.reveals_solution
+  expect under("?IGH?\nO#U#R\nTR?DE\nE#R#A\nSIDE?", night_rows) fails PreviousError.reveals_solution
 }
 
 test "just over half of today's filled letters is too many, whatever the last grid's size" {
@@ -30,19 +28,19 @@ test "just over half of today's filled letters is too many, whatever the last gr
 
 test "the same shape, or up to half of today's letters or answers, may be chance" {
   (today, last) = each(
-    (night, "CABIN\nH#L#U\nALOFT\nR#O#T\nMUMMY"),
-    (night, "SIDED\nA#A#A\nNIGHT\nA#A#O\nTRADE"),
+    (night_rows, "CABIN\nH#L#U\nALOFT\nR#O#T\nMUMMY"),
+    (night_rows, "SIDED\nA#A#A\nNIGHT\nA#A#O\nTRADE"),
     ("CATS", "COTE"),
     ("CA??", "COTE"),
     ("???", "CAT"),
     ("#", "#"),
     ("AB", "A"),
   )
-  expect under(today, last).grid.letters == read_crossword(file_of(last)).grid.letters
+  expect under(today, last).grid.letters == read_crossword(puzzle_file(last)).grid.letters
 }
 
 test "a title is left out just when it would be withheld as today's" {
-  expect under(night, "AB", "Title: No. 4: Trade Secrets\nTitle: Tea").title is none
-  expect under(night, "AB", "Title: No. 5: Trade Secrets").title == "No. 5: Trade Secrets"
-  expect under(night, "AB", `Title: No. \4: Trade Secrets`).title == "No. 4: Trade Secrets"
+  expect under(night_rows, "AB", "Title: No. 4: Trade Secrets\nTitle: Tea").title is none
+  expect under(night_rows, "AB", "Title: No. 5: Trade Secrets").title == "No. 5: Trade Secrets"
+  expect under(night_rows, "AB", `Title: No. \4: Trade Secrets`).title == "No. 4: Trade Secrets"
 }

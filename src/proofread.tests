@@ -1,6 +1,6 @@
 import ./corrections { corrections_page }
 import ./crossword { read_crossword }
-import ./helpers { pick }
+import ./helpers { pick, puzzle_file }
 
 // The entries are 1 across CAT, 3 across ROW, 1 down CAR and 2 down TOW. The clues start on line 6.
 const small_grid = "CAT\nA#O\nROW"
@@ -10,7 +10,7 @@ fn corrections_to(
   down: Str = "1 Motor\n2 Pull",
   grid: Str = small_grid,
 ) -> List<Text> {
-  crossword = read_crossword("Grid:\n{grid}\nAcross:\n{across}\nDown:\n{down}")
+  crossword = read_crossword(puzzle_file(grid, [across], [down]))
   page = corrections_page(proofread(crossword))
   lines = page.lines()
   lines[..lines.size - 1].map(line => "{line}")

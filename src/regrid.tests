@@ -1,12 +1,14 @@
+import ./helpers { puzzle_file }
+
 fn regridded(file: Str, rows: Str) -> Text {
   regrid(read_old_puzzle(file), read_new_grid(rows)).file
 }
 
 // The entries are 1 AT, 2 GO, 3 UP and 4 IF, and the clues start on line 4.
-fn file_with(across: [Str]) -> Text { "Grid:\nAT#GO#UP#IF\nAcross:\n{across.join("\n")}\nDown:" }
+const old_row: Str = "AT#GO#UP#IF"
 
-fn across_after(across: [Str], row: Str) -> List<Text> {
-  file = regridded(file_with(across), row)
+fn across_after(across: [Text], row: Str) -> List<Text> {
+  file = regridded(puzzle_file(old_row, across), row)
   list = file.trim_prefix("Grid:\n{row}\n\nAcross:\n").trim_suffix("\nDown:\n")
   list.lines().map(line => "{line}")
 }
@@ -46,10 +48,11 @@ test "an unclued entry has a length if any old clue had one" {
 }
 
 test "a puzzle is refused at its first line that isn't a clue for its own grid" {
-  expect read_old_puzzle(file_with(["1 Near", "Leave", "9 Pet"])) fails UnusableLine.unreadable(5)
-  expect read_old_puzzle(file_with(["1,9 Near", "Leave"])) fails UnusableLine.no_such_entry(
-    4,
-    Label { number: 9, direction: :across },
-  )
+  expect read_old_puzzle(puzzle_file(old_row, [
+    "1 Near", "Leave", "9 Pet",
+  ])) fails UnusableLine.unreadable(5)
+  expect read_old_puzzle(puzzle_file(old_row, [
+    "1,9 Near", "Leave",
+  ])) fails UnusableLine.no_such_entry(4, Label { number: 9, direction: :across })
   expect read_old_puzzle("Grid:\nAT\nDown:\nOne\nAcross:\nTwo") fails UnusableLine.unreadable(4)
 }

@@ -4,6 +4,7 @@ import random
 import ./clue { Clue }
 import ./crossword { Crossword, read_crossword }
 import ./grid { Grid }
+import ./helpers { puzzle_file }
 import ./numbering { Label }
 import ./proofread { proofread }
 import ./regrid { read_new_grid, read_old_puzzle, regrid }
@@ -171,7 +172,7 @@ test "so does a note that has a linked answer's numbers among others" (seed: u64
     note.add(any_of(joints, edit rng))
     note.add(phrase(edit rng))
     expect_same_words(
-      "Note: We see {note}\nGrid:\n{old_rows}\nAcross:\nDown:\n{head} Phrase",
+      puzzle_file(old_rows, down: ["{head} Phrase"], heading: ["Note: We see {note}"]),
       new_rows(edit rng),
     )
   }

@@ -26,7 +26,7 @@ test "a hanging hyphen goes with its number, unless only the digits change" {
   expect with_edit(line, :lost) == "see [lost]{rest}"
 }
 
-test "any other hyphen stays" {
+test "a hyphen that isn't a hanging one stays when its number is rewritten" {
   (reference, rest) = each(
     ("5", "-letter words"),
     ("5", `-\letter words`),

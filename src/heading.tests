@@ -81,7 +81,7 @@ test "in a title, no group of a number in thousands is an entry's number" (a: Gr
   }
 }
 
-test "other commas, and those in other lines, keep numbers apart" {
+test "commas keep a heading's numbers apart, unless they group a title's thousands" {
   numbers =
     each("4,5", "4,50", "4,5000", "4, 500", "4 ,500", "4.500", "1000,004", "1,4,500", "4,500,1")
   expect top_of_blank("Title: Trade {numbers}") == "[withheld]"

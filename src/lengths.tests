@@ -19,7 +19,7 @@ test "the last length counts" {
   expect length_of("Catch (22) author (6) (anag.)") == StatedLength { words: [6] }
 }
 
-test "other things in parentheses aren't lengths" {
+test "an aside, a year or an unmatched bracket isn't a length" {
   expect length_of(each("()", "(abbr.)", "(2 words)", "(words)", "(5 down)", "(-5)", "(0,5)"))
     is none
   expect length_of(each("(1965)", "(1939-45)", `\(5)`, "(5", "5)")) is none
@@ -102,12 +102,12 @@ test "a count is never part of the length, and reads the same in digits as spell
   expect_counts_apart(sizes.map(size => u32(size)), count, picks)
 }
 
-test "that holds for every mix of punctuation" {
+test "a count is kept out of the length, with every mix of punctuation" {
   picks = [u8(each(0..4)), u8(each(0..6)), u8(each(0..4)), 0]
   for count in 1..=2 { expect_counts_apart([1, 1], count, picks) }
 }
 
-test "a count that begins a longer note isn't part of the length either" {
+test "a count that begins a longer note isn't part of the length" {
   rest = each(
     " short, common words",
     " 5-letter, Latin words",

@@ -23,7 +23,7 @@ test "a number is unread wherever check wouldn't take it for a reference" {
     == ["line 5: check 3 by eye"]
 }
 
-test "other numbers aren't reported" {
+test "a number isn't reported if it's read, hidden, or in a setter's name, length or answer" {
   heading = each("Setter: 4", "Note: 4 across", `Title: \4`)
   clue = each(`4 Like \2`, "4 Like 3 across", "4 See 2", "4,2 Phrase (4, 2 words) = 3")
   expect notices_to(heading, clue) == []

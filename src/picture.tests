@@ -140,7 +140,7 @@ test "both pages put each number, bar, black square and letter where it belongs"
   expect_both_pictures(random_plan(width, height, blacks, bars, seed))
 }
 
-test "so they do when the numbers have four digits" {
+test "both pages put everything where it belongs when the numbers have four digits" {
   plan = random_plan(70, 60, 10, 30, 1)
   expect plan.numbers().size > 1000
   expect_both_pictures(plan)

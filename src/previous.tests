@@ -17,7 +17,7 @@ test "today's grid is refused, and so is a draft of it" {
   expect under(night_rows, last) fails PreviousError.reveals_solution
 }
 
-test "so is the finished grid, while today's has gaps" {
+test "the finished grid is refused while today's has gaps" {
   expect under("?IGH?\nO#U#R\nTR?DE\nE#R#A\nSIDE?", night_rows) fails PreviousError.reveals_solution
 }
 

@@ -162,7 +162,7 @@ test "however a line is written, it names the same words after regridding" (seed
   }
 }
 
-test "so does a note that has a linked answer's numbers among others" (seed: u64) {
+test "a linked answer's numbers among others name the same words after regridding" (seed: u64) {
   var rng = random.new(seed)
   for _ in 0..200 {
     head = any_of(["1/2", "2/1", "1/1a", "2/1a", "1/5", "1/2/3"], edit rng)

@@ -41,30 +41,42 @@ const exit_needs_corrections: u8 = 1
 const exit_bad_input: u8 = 2
 const exit_output_lost: u8 = 3
 
-type NotUtf8 {}
+// Returns the option that asks for standard input, if FILE does too.
+fn Command.option_sharing_stdin(self) -> Text? {
+  (file, other, option) = match self {
+    :check(_) | :solution(_) => return none
+    :blank(file, options) => (file, try options.previous, "--previous")
+    :save(file, options) => (file, try options.previous, "--previous")
+    :regrid(file, options) => (file, options.grid, "--grid")
+  }
 
-NotUtf8 is Shown {
-  fn text(self) -> Text { "the file isn't UTF-8 text" }
+  if file.path() is none and other.path() is none { option } else { none }
+}
+
+type BadInput { message: Text }
+
+fn read_input(file: cli.FileOrDash, is_named: Bool = true) -> Input {
+  contents = io.reader_or_stdin(file.path()).read_all() catch e { fail BadInput { message: "{e}" } }
+  name = if file.path() is none { "standard input (-)" } else { file.text() }
+  Input { name: if is_named { name } else { none }, path: file.path(), contents }
+}
+
+fn parsed<T: Owned, E: Shown>(input: Input, parse: fn(Str) -> T fails E) -> T {
+  prefix = if input.name is some(name) { "{name}: " } else { "" }
+  text = input.contents.utf8() else fail BadInput { message: "{prefix}the file isn't UTF-8 text" }
+  parse(text) catch e { fail BadInput { message: "{prefix}{e}" } }
 }
 
 // What the pages are made from.
 data Sources { inputs: List<Input>, crossword: Crossword, previous: Previous? }
 
-fn load(file: cli.FileOrDash, old_file: cli.FileOrDash?) -> Sources {
-  if file.path() is none and old_file is some(other) and other.path() is none {
-    fail BadInput { message: "FILE and --previous can't both be standard input (-)" }
-  }
-
-  contents = io.reader_or_stdin(file.path()).read_all()
-  crossword = read_crossword(contents.utf8() else fail NotUtf8 {})
-  var inputs: List<Input> = [Input { name: "the input", path: file.path(), contents }]
-  last = old_file else return Sources { inputs, crossword, previous: none }
-  previous = load_named(last, text => {
-    inputs.push(Input { name: name_of(last), path: last.path(), contents: text.bytes })
-    read_previous(text, crossword)
-  })
-
-  Sources { inputs, crossword, previous }
+// A refusal is about today's puzzle unless it names the old one.
+fn read_sources(file: cli.FileOrDash, old_file: cli.FileOrDash?) -> Sources {
+  today = read_input(file, is_named: false)
+  crossword = parsed(today, read_crossword)
+  last = read_input(old_file else return Sources { inputs: [today], crossword, previous: none })
+  previous = parsed(last, text => read_previous(text, crossword))
+  Sources { inputs: [today, last], crossword, previous }
 }
 
 fn report(exit_code: u8, message: Str) -> u8 {
@@ -104,7 +116,7 @@ fn deliver(output: Output, sources: Sources, corrections: [Correction]) {
 fn print(page: Str) { io.with_stdout(add => add(page)) }
 
 fn run_proofread(file: cli.FileOrDash, output: Output, old_file: cli.FileOrDash? = none) -> u8 {
-  sources = load(file, old_file) catch e { return report(exit_bad_input, "{e}") }
+  sources = read_sources(file, old_file) catch e { return report(exit_bad_input, e.message) }
   corrections = proofread(sources.crossword)
   deliver(output, sources, corrections) catch e {
     return match e {
@@ -117,30 +129,9 @@ fn run_proofread(file: cli.FileOrDash, output: Output, old_file: cli.FileOrDash?
   report_verdict(corrections)
 }
 
-// With two inputs, a refusal has to say which one it's about.
-type BadInput { message: Text }
-
-BadInput is Shown {
-  fn text(self) -> Text { @message }
-}
-
-fn name_of(file: cli.FileOrDash) -> Str {
-  if file.path() is none { "standard input (-)" } else { file.text() }
-}
-
-fn load_named<T: Owned, E: Shown>(file: cli.FileOrDash, parse: fn(Str) -> T fails E) -> T {
-  name = name_of(file)
-  contents = io.reader_or_stdin(file.path()).read_all() catch e { fail BadInput { message: "{e}" } }
-  text = contents.utf8() else fail BadInput { message: "{name}: {NotUtf8 {}}" }
-  parse(text) catch e { fail BadInput { message: "{name}: {e}" } }
-}
-
 fn regrid_files(file: cli.FileOrDash, grid: cli.FileOrDash) -> Regridded {
-  if file.path() is none and grid.path() is none {
-    fail BadInput { message: "FILE and --grid can't both be standard input (-)" }
-  }
-
-  regrid(load_named(file, read_old_puzzle), load_named(grid, read_new_grid))
+  puzzle = parsed(read_input(file), read_old_puzzle)
+  regrid(puzzle, parsed(read_input(grid), read_new_grid))
 }
 
 fn run_regrid(file: cli.FileOrDash, grid: cli.FileOrDash) -> u8 {
@@ -153,6 +144,10 @@ fn run_regrid(file: cli.FileOrDash, grid: cli.FileOrDash) -> u8 {
 
 fn main() -> u8 {
   command = cli.read<Command>("crossproof") catch e { return cli.report(e) }
+  if command.option_sharing_stdin() is some(option) {
+    return report(exit_bad_input, "FILE and {option} can't both be standard input (-)")
+  }
+
   match command {
     :check(file) => run_proofread(file, :corrections)
     :blank(file, options) => run_proofread(file, :blank, options.previous)

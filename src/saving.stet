@@ -3,13 +3,16 @@ import io
 
 pub data Pages { blank: Text, solution: Text, corrections: Text }
 
-// A file that the pages were made from, and what a message calls it. Standard input has no path.
-pub data Input { name: Text, path: Path?, contents: List<u8> }
+// A file that was read. It has a name if messages give it one, and a path unless it's standard
+// input.
+pub data Input { name: Text?, path: Path?, contents: List<u8> }
 
-pub type InputInTheWay { input: Text, page: Text }
+pub type InputInTheWay { input: Text?, page: Text }
 
 pub InputInTheWay is Shown {
-  fn text(self) -> Text { "{@input} is the folder's {@page}, which would be replaced" }
+  fn text(self) -> Text {
+    "{@input else "the input"} is the folder's {@page}, which would be replaced"
+  }
 }
 
 // However this is interrupted, the folder never mixes the pages of two runs, and it only has the

@@ -10,42 +10,20 @@ import ./heading { HeadingLine }
 import ./layout { Direction }
 import ./numbering { Label }
 import ./rules {
-  Entries, an_entry_has_one_clue, fits, has_length_it_needs, has_right_length, is_answered,
-  is_covered, is_in_grid, is_listed, is_sound, is_sound_clue, is_sound_grid, is_sound_heading,
-  is_well_placed, leads_to_a_clue, leads_to_its_own_clue, no_see_line_leads_astray,
-  states_all_lengths_or_none,
+  Entries, an_entry_has_one_clue, has_length_it_needs, has_right_length, is_answered, is_covered,
+  is_in_grid, is_listed, is_sound, is_sound_clue, is_sound_grid, is_sound_heading, is_well_placed,
+  leads_to_a_clue, leads_to_its_own_clue, no_see_line_leads_astray, states_all_lengths_or_none,
 }
 
 // A crossword passes if this returns nothing.
 pub fn proofread(crossword: Crossword) -> List<Correction> {
-  spec entries = crossword.grid.numbering.entries
-  claim if result.is_empty() {
-    every label, _ in entries { is_covered(label, crossword.clues) }
-  }
+  // Every rule in `is_sound` is enforced, and nothing is refused for any other reason.
+  claim result.is_empty() == is_sound(crossword)
 
-  claim if result.is_empty() {
-    every clue in crossword.clues { fits(clue, entries) }
-  }
-
-  claim if result.is_empty() {
-    every clue in crossword.clues { leads_to_a_clue(clue, crossword.clues) }
-  }
-
+  // This follows from those rules, but none of them says it.
   claim if result.is_empty() {
     every clue in crossword.clues { leads_to_its_own_clue(clue, crossword.clues) }
   }
-
-  claim if result.is_empty() {
-    every line in crossword.heading { is_in_grid(line.references, entries) }
-  }
-
-  claim if result.is_empty() {
-    (every clue in crossword.clues { clue.lost_after is none })
-      and every line in crossword.heading { line.lost_after is none }
-  }
-
-  // Nothing is refused for any reason but those in `is_sound`.
-  claim result.is_empty() == is_sound(crossword)
 
   grid = crossword.grid
   clues = crossword.clues

@@ -2,7 +2,7 @@
 import ./edits { Edit, Edits, edited }
 import ./layout { Direction }
 import ./links { Links }
-import ./mentions { Mention }
+import ./mentions { Mention, has_tight_joint }
 import ./numbering { Label, Numbering }
 import ./passage { Passage, Role }
 import ./prose { ProseReader, may_be_reference }
@@ -48,7 +48,7 @@ fn Goal.targets_in(self, tokens: [Token]) -> Targets {
     if @entries[index] is some(label) { targets[at] = Target { label } }
   }
 
-  if targets.size < 2 { return targets }
+  if not has_tight_joint(tokens) { return targets }
   meant = targets.map((at, target) => {
     Mention { at, number: target.label.number, direction: target.label.direction }
   })
@@ -83,7 +83,11 @@ fn Attempt.edits(self) -> Edits {
     :prose => @edits_to_prose()
   }
 
-  if edits.is_empty() and @targets.size > 1 { @edits_to_joined_runs() } else { edits }
+  if edits.is_empty() and has_tight_joint(@passage.tokens) {
+    @edits_to_joined_runs()
+  } else {
+    edits
+  }
 }
 
 // This works from the right, since a direction that's written may do for the numbers before it too.

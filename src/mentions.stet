@@ -54,6 +54,11 @@ pub fn joint_at(tokens: [Token], at: Int) -> Joint? {
   if mark.follows_space or mark.is_one_of(["&"]) { :close } else { :tight }
 }
 
+// Without one, nothing here can name a linked answer.
+pub fn has_tight_joint(tokens: [Token]) -> Bool {
+  any at in 0..tokens.size { joint_at(tokens, at) == :tight }
+}
+
 // The direction that's stated for the number at this position, as in "5 down", "5-Down", "5dn" or
 // "5D" but not "5a.m.", where the number comes first or follows a space or a parenthesis. The
 // reader knows more forms than these.

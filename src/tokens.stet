@@ -76,7 +76,13 @@ pub fn written(tokens: [Token]) -> Text { tokens.map(token => token.written()).j
 
 // Leaves out the marks, and whatever a backslash hides.
 pub fn words_and_numbers(tokens: [Token]) -> List<Text> {
-  tokens.filter(token => token.kind is :word | :number).map(token => token.text)
+  var texts = List<Text>()
+  texts.reserve(tokens.count(token => token.kind is :word | :number))
+  for token in tokens {
+    if token.kind is :word | :number { texts.push(token.text) }
+  }
+
+  texts
 }
 
 // Whether this is one of the given words or marks, in any case.

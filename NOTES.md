@@ -127,3 +127,4 @@
   run of digits that isn't read as a reference counts, even in `B12`, `2-1` or `007`.
 - It leaves out NEW's blank lines. Outside the grid, it joins a letter and its accent into one
   character, as the pages do.
+- If several of FILE's clues can't be used, it names the first.

@@ -1,7 +1,7 @@
 // Runs `regrid` on a simulated machine.
 import server/scenarios { CommandResult, read_file, run_command, write_file }
 import ../helpers { cat_rows, night_rows, puzzle_file }
-import ../main { barred_draft, blocked, refusal, with_tool }
+import ../main { barred, barred_draft, blocked, refusal, with_tool }
 
 // Runs regrid on two files, and with each of them as standard input.
 fn expect_regrid(file: Str, rows: Str, exit_code: u8, stdout: Str, messages: [Str]) {
@@ -70,6 +70,16 @@ test "regrid shifts the numbers after an entry goes" with scenarios {
     "line 11: check 7 by eye",
     "line 12: dropped the clue for 5 across",
   ])
+}
+
+const barred_new_grid: Str = embed "../../examples/barred-new-grid.txt"
+
+test "regrid fits the barred example to its new grid, as README.md shows" with scenarios {
+  expected = barred
+    .replace("A|G O|A", "A|G|O|A")
+    .replace("5 Leave (2)\n6 See 1 down\n7 Single", "5 See 1 down\n6 Single")
+    .replace("1,6 Meal", "1,5 Meal")
+  expect_regrid(barred, barred_new_grid, 0, expected, ["line 12: dropped the clue for 5 across"])
 }
 
 test "regrid moves turned entries to the other list" with scenarios {

@@ -1,0 +1,4 @@
+L A M P
+A|G|O|A
+T E_A|G
+E|O N E

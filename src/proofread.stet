@@ -270,6 +270,7 @@ fn faulty_see_lines(clues: [Clue]) -> List<Correction> {
       continue
     }
 
+    // No other clue is listed under the target, so this is the only one to check.
     prove if is_well_placed(clues) {
       every other in clues {
         if other.entries[0] == target { identical(other, clues[at]) }
@@ -279,6 +280,7 @@ fn faulty_see_lines(clues: [Clue]) -> List<Correction> {
     }
 
     if see_fault(clue, clues[at], answered) is some(fault) {
+      // A sound "See" line is never reported.
       prove if is_well_placed(clues) {
         not (leads_to_a_clue(clue, clues) and has_length_it_needs(clue, clues))
       }
